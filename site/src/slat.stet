@@ -1,0 +1,91 @@
+// How a slat spins on its cord. The air spins it one way until the cord is wound tight. Then it
+// stalls, and the cord sets it going the other way.
+import ./air { Airspeed, ticks_per_second }
+
+// Twist is counted in thousandths of a turn, and spin in thousandths of a turn a second.
+const per_turn = 1000
+
+// Below this airspeed a slat only flutters.
+pub const growl_threshold = 600
+
+// `full_twist` is as far as the cord will wind, and `spin_rate` is the spin that each unit of
+// airspeed gives a slack cord.
+pub table Slat | centimeters: Int | full_twist: Int | spin_rate: Int {
+  bull         | 185              | 36_000          | 20
+  hornet       | 135              | 48_000          | 46
+}
+
+pub table Way | sign: Int {
+  forward     | 1
+  backward    | -1
+}
+
+type Spin = Int where 0 <= it <= 500_000
+
+pub type Cord {
+  pub readonly slat: Slat,
+  pub readonly way: Way = :forward,
+  pub readonly spin: Spin = 0,
+  pub readonly twist: Int = 0,
+}
+  // The cord is never wound past its limit.
+  claim -@slat.full_twist <= @twist <= @slat.full_twist
+
+pub fn Cord.new(slat: Slat) -> Cord {
+  claim result.slat == slat and result.twist == 0 and result.spin == 0
+
+  Cord { slat }
+}
+
+// How much further the cord can wind in the way that the slat is spinning.
+fn Cord.slack(self) -> Int { @slat.full_twist - @way.sign * @twist }
+
+pub fn Cord.tick(edit self, airspeed: Airspeed) {
+  // The slat reverses when its own spin has wound the cord right up, and at no other time.
+  claim (@way != old @way) == (old @twist == old @way.sign * old @slat.full_twist)
+
+  // It comes to a stop to reverse, and the twist only ever follows the spin.
+  claim if @way != old @way { @spin == 0 and @twist == old @twist }
+  claim (@twist - old @twist) * @way.sign >= 0
+  claim (@twist - old @twist).abs() <= @spin / ticks_per_second
+
+  // A slat that's swung hard enough to growl never sticks short of the limit.
+  claim if airspeed >= growl_threshold and @way == old @way {
+    @twist != old @twist or @spin > old @spin
+  }
+
+  claim @slat == old @slat
+
+  slack = @slack()
+  if slack == 0 {
+    @way = if @way == :forward { :backward } else { :forward }
+    @spin = 0
+    return
+  }
+
+  @spin = eased(@spin, toward: wanted_spin(@slat, slack, airspeed))
+  @twist += @way.sign * min(@spin / ticks_per_second, slack)
+}
+
+// A tightening cord holds the slat back, so the growl sinks before each reversal.
+fn wanted_spin(slat: Slat, slack: Int, airspeed: Airspeed) -> Spin {
+  require slack >= 0
+
+  percent = min(15 + 130 * slack / slat.full_twist, 100)
+  airspeed * slat.spin_rate * percent / 100
+}
+
+// A slat takes a third of a second to spin up, and the cord stops it much sooner.
+fn eased(spin: Spin, toward: Spin) -> Spin {
+  if toward >= spin {
+    spin + (toward - spin).ceil_div(80)
+  } else {
+    spin - (spin - toward).ceil_div(16)
+  }
+}
+
+// Each edge of the slat chops the air once in a turn.
+pub fn Cord.hertz(self) -> F64 { 2.0 * F64(@spin) / F64(per_turn) }
+
+// How far the cord is wound, from -1 to 1.
+pub fn Cord.winding(self) -> F64 { F64(@twist) / F64(@slat.full_twist) }
