@@ -1,0 +1,32 @@
+// What can be swung, and what it sounds at each airspeed.
+import ./air { Airspeed }
+import ./notes { Note }
+import ./slat { Slat, growl_threshold }
+import ./tube { Tube }
+
+pub type Instrument = tube(Tube) | slat(Slat)
+
+pub type Sound = note(Note) | growl(Slat)
+
+pub fn Instrument.centimeters(self) -> Int {
+  match self {
+    :tube(tube) => tube.centimeters
+    :slat(slat) => slat.centimeters
+  }
+}
+
+pub fn Instrument.sound_at(self, airspeed: Airspeed) -> Sound? {
+  claim match self {
+    :tube(tube) => match tube.harmonic_at(airspeed) {
+      some(harmonic) => result == Sound.note(Note { tube, harmonic })
+      none => result is none
+    }
+    :slat(slat) => result == if airspeed < growl_threshold { none } else { Sound.growl(slat) }
+  }
+
+  match self {
+    :tube(tube) => :note(Note { tube, harmonic: try tube.harmonic_at(airspeed) })
+    :slat(slat) if airspeed >= growl_threshold => :growl(slat)
+    :slat(_) => none
+  }
+}

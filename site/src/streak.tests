@@ -1,0 +1,68 @@
+import ./notes { Note }
+
+const low_c = Sound.note(Note { tube: :short, harmonic: 2 })
+const low_g = Sound.note(Note { tube: :short, harmonic: 3 })
+
+// Sweeps exactly one clockwise turn in this many ticks.
+fn turn(edit streak: Streak, ticks: Int, sound: Sound? = low_c) {
+  for i in 0..ticks {
+    streak.tick(sound, full_turn * (i + 1) / ticks - full_turn * i / ticks)
+  }
+}
+
+fn after(turns: [Int]) -> Streak {
+  var streak = Streak()
+  streak.tick(low_c, 1)
+  for ticks in turns { turn(edit streak, ticks) }
+  streak
+}
+
+fn counted(turns: [Int]) -> List<Int> { after(turns).turns }
+
+test counted {
+  [200, 200]                => [200, 200]
+  [200, 224, 210]           => [200, 224, 210]
+  [200, 225, 210]           => [225, 210]
+  [225, 210, 200]           => [210, 200]
+  [200, 220, 242]           => [220, 242]
+  [200, 201, 202, 203, 204] => [202, 203, 204]
+  [200, 200, 200, 100]      => [100]
+}
+
+test "a swing is steady at the very end of its third turn, and no sooner" {
+  var streak = after([200, 200])
+  for _ in 0..199 { streak.tick(low_c, 5000) }
+  expect not streak.is_steady()
+  streak.tick(low_c, 5000)
+  expect streak.is_steady()
+}
+
+test "silence, another note, a halt or a step backward loses every turn" {
+  (sound, step) = each((none, 5000), (some(low_g), 5000), (some(low_c), 0), (some(low_c), -5000))
+  var streak = after([200, 200, 200])
+  streak.tick(sound, step)
+  expect streak.turns.is_empty()
+}
+
+test "silent turns never count" {
+  var streak = Streak()
+  for _ in 0..5 { turn(edit streak, 200, sound: none) }
+  expect streak.turns.is_empty()
+}
+
+test "a swing that drags stops being steady before its turn is over" {
+  var streak = after([200, 200, 200])
+  for _ in 0..224 { streak.tick(low_c, 100) }
+  expect streak.is_steady()
+  streak.tick(low_c, 100)
+  expect not streak.is_steady()
+}
+
+type Ticks = Int where 90 <= it <= 115
+
+test "a swing is steady just when its last three turns are within 12%" (turns: List<Ticks>) {
+  times = turns.map(ticks => Int(ticks))
+  last_three = times[max(times.size - 3, 0)..]
+  spread = F64(last_three.max() else 1) / F64(last_three.min() else 1)
+  expect after(times).is_steady() == (last_three.size == 3 and spread < 1.1201)
+}
