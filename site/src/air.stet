@@ -2,6 +2,7 @@
 
 // Everything moves in ticks of this length, whatever the screen's frame rate.
 pub const ticks_per_second = 240
+pub const tick_seconds = 1.0 / F64(ticks_per_second)
 
 pub const top_airspeed = 9000
 

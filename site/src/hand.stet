@@ -1,0 +1,53 @@
+// The player's hand, which chases the pointer and feels how it's being stirred.
+import ./air { tick_seconds }
+import ./vector { Vector }
+
+// The hand stays within `reach` of this point over her head.
+pub const overhead = Vector { x: 0.0, y: -125.0 }
+pub const reach = 135.0
+pub const resting_place = Vector { x: 112.0, y: -78.0 }
+
+// How quickly the hand closes on where it's wanted, in radians a second of a damped spring.
+const briskness = 42.0
+const idle_briskness = 5.0
+
+// The hand's sense of its own motion is an average over about this many seconds.
+const memory_seconds = 0.22
+const jolt_seconds = 0.025
+
+// A hand that moves at this speed has half of its full grip on the swing.
+const half_grip_speed = 60.0
+
+pub type Hand {
+  pub readonly position: Vector = resting_place,
+  pub readonly velocity: Vector = Vector {},
+  // This is the acceleration, with the jolts of a pointer's separate reports smoothed away.
+  pub readonly pull: Vector = Vector {},
+  // These are the running averages of velocity crossed with acceleration, and of speed squared.
+  swirl: F64 = 0.0,
+  energy: F64 = 0.0,
+}
+
+pub fn Hand.new() -> Hand { Hand {} }
+
+// With no target, the hand drifts back to its resting place.
+pub fn Hand.tick(edit self, target: Vector?) {
+  spring = if target is none { idle_briskness } else { briskness }
+  gap = within_reach(target else resting_place) - @position
+  acceleration = gap * (spring * spring) - @velocity * (2.0 * spring)
+  @velocity += acceleration * tick_seconds
+  @pull += (acceleration - @pull) * (tick_seconds / jolt_seconds)
+  @position += @velocity * tick_seconds
+
+  felt = if target is none { Vector {} } else { @velocity }
+  @swirl += (felt.cross(acceleration) - @swirl) * tick_seconds / memory_seconds
+  @energy += (felt.dot(felt) - @energy) * tick_seconds / memory_seconds
+}
+
+pub fn within_reach(point: Vector) -> Vector { overhead + (point - overhead).limited_to(reach) }
+
+// How fast the hand is circling, in radians a second clockwise. A straight line gives zero.
+pub fn Hand.stir_rate(self) -> F64 { @swirl / (@energy + 1.0) }
+
+// How firmly the wrist is turning the swing, from 0 for a still hand to nearly 1.
+pub fn Hand.grip(self) -> F64 { @energy / (@energy + half_grip_speed * half_grip_speed) }

@@ -1,0 +1,30 @@
+// The player: her hand, what she's swinging, and how steadily.
+import ./hand { Hand }
+import ./instrument { Instrument }
+import ./streak { Streak }
+import ./vector { Vector }
+import ./whirl { Whirl }
+
+pub type Player {
+  pub readonly hand: Hand = Hand(),
+  pub readonly whirl: Whirl,
+  pub readonly streak: Streak = Streak(),
+}
+  // The turns that she's credited with were made on the sound that she's making now.
+  claim if @streak.course is some(course) { @whirl.sound() == course.sound }
+
+pub fn Player.new(instrument: Instrument) -> Player { Player { whirl: Whirl(instrument) } }
+
+// Whatever she picks up starts from rest.
+pub fn Player.pick_up(edit self, instrument: Instrument) {
+  claim @whirl.instrument == instrument and @whirl.sound() is none and @streak.turns.is_empty()
+
+  self = Player { hand: @hand, whirl: Whirl(instrument) }
+}
+
+// `target` is where she wants her hand, if she's swinging.
+pub fn Player.tick(edit self, target: Vector?) {
+  @hand.tick(target)
+  @whirl.drive(@hand)
+  @streak.tick(@whirl.sound(), @whirl.step())
+}

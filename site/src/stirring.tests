@@ -1,0 +1,20 @@
+// Helpers that move a pointer as a person would.
+import math { tau }
+import random
+import ./air { tick_seconds, ticks_per_second }
+import ./hand { overhead }
+import ./vector { Vector, heading }
+
+// The pointer's place at each tick, as it goes around at this many turns a second. It reports 60
+// times a second, as a mouse does, and its pace wanders by up to `wobble` of itself.
+pub fn circles(pace: F64, seconds: Int, radius: F64 = 55.0, wobble: F64 = 0.0) -> List<Vector> {
+  var rng = random.new(1), places = List<Vector>(), angle = 0.0, error = 0.0, place = overhead
+  for tick in 0..seconds * ticks_per_second {
+    if tick % 60 == 0 { error = wobble * (2.0 * rng.float() - 1.0) }
+    angle += tau * pace * (1.0 + error) * tick_seconds
+    if tick % 4 == 0 { place = overhead + heading(angle) * radius }
+    places.push(place)
+  }
+
+  places
+}

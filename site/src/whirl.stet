@@ -1,0 +1,77 @@
+// An instrument in motion. It's a pendulum that hangs from a hand, and can be driven over the top.
+import math { tau }
+import ./air { Airspeed, tick_seconds, top_airspeed }
+import ./hand { Hand }
+import ./instrument { Instrument, Sound }
+import ./slat { Cord }
+import ./streak { Step, full_turn }
+import ./vector { Vector, heading }
+
+// Rates are in radians a second, and the forces here in radians a second squared.
+const top_rate = 36.0
+const strongest_wrist = 7.0
+const strongest_tug = 3.0
+const gravity = 5.0
+const wrist_strength = 1.9
+const friction = 0.16
+const air_drag = 0.008
+
+// A full grip carries this share of the instrument's weight.
+const support = 0.6
+
+// The air takes about this long to catch up with the swing, which evens out each turn.
+const air_lag_seconds = 0.3
+
+pub type Whirl {
+  pub readonly instrument: Instrument,
+  pub readonly airspeed: Airspeed = 0,
+  pub readonly cord: Cord?,
+  // The angle is clockwise from the right, so a new one hangs straight down.
+  pub readonly angle: F64 = tau / 4.0,
+  pub readonly rate: F64 = 0.0,
+  // This is the airspeed before it's rounded.
+  flow: F64 = 0.0,
+}
+
+pub fn Whirl.new(instrument: Instrument) -> Whirl {
+  claim result.instrument == instrument and result.airspeed == 0
+
+  Whirl { instrument, cord: if instrument is :slat(slat) { Cord(slat) } else { none } }
+}
+
+pub fn Whirl.sound(self) -> Sound? { @instrument.sound_at(@airspeed) }
+pub fn Whirl.length(self) -> F64 { F64(@instrument.centimeters()) }
+
+// Where the far end is and how it's moving, as seen from the hand.
+pub fn Whirl.tip(self) -> Vector { heading(@angle) * @length() }
+pub fn Whirl.tip_velocity(self) -> Vector { @tip().turned() * @rate }
+
+pub fn Whirl.step(self) -> Step {
+  (@rate * tick_seconds / tau * F64(full_turn)).to_int_clamped(-50_000, 50_000)
+}
+
+// One tick in the player's hand.
+pub fn Whirl.drive(edit self, hand: Hand) {
+  claim @instrument == old @instrument
+
+  // The wrist leans toward the hand's own pace, and the hand's pull tugs the far end into step.
+  wrist = (wrist_strength * (hand.stir_rate() - @rate)).clamp(-strongest_wrist, strongest_wrist)
+  tug = hand.pull.limited_to(strongest_tug * @length()).cross(heading(@angle)) / @length()
+  @push(hand.grip() * (wrist + tug + @drag() - support * @weight()))
+}
+
+fn Whirl.drag(self) -> F64 { @rate * (friction + air_drag * @rate.abs()) }
+fn Whirl.weight(self) -> F64 { gravity * @angle.cos() }
+
+// One tick under this force, and under weight and drag.
+fn Whirl.push(edit self, force: F64) {
+  @rate = (@rate + (force + @weight() - @drag()) * tick_seconds).clamp(-top_rate, top_rate)
+  @flow += (@rate.abs() * @length() - @flow) * tick_seconds / air_lag_seconds
+  @airspeed = @flow.to_int_clamped(0, top_airspeed)
+  @turn()
+}
+
+fn Whirl.turn(edit self) {
+  @angle = (@angle + @rate * tick_seconds).floor_mod(tau)
+  if edit @cord is some(cord) { cord.tick(@airspeed) }
+}
