@@ -15,6 +15,8 @@ const gravity = 5.0
 const wrist_strength = 1.9
 const friction = 0.16
 const air_drag = 0.008
+const braking = 1.6
+const still_airspeed = 120
 
 // A full grip carries this share of the instrument's weight.
 const support = 0.6
@@ -59,6 +61,19 @@ pub fn Whirl.drive(edit self, hand: Hand) {
   tug = hand.pull.limited_to(strongest_tug * @length()).cross(heading(@angle)) / @length()
   @push(hand.grip() * (wrist + tug + @drag() - support * @weight()))
 }
+
+// One tick in a friend's hand, which holds the air exactly as it was handed over.
+pub fn Whirl.keep_up(edit self) {
+  claim @instrument == old @instrument and @airspeed == old @airspeed
+
+  @rate = (@flow / @length()).copysign(@rate)
+  @turn()
+}
+
+// One tick in the hand of a friend who has been asked to stop.
+pub fn Whirl.wind_down(edit self) { @push(-braking * @rate) }
+
+pub fn Whirl.is_still(self) -> Bool { @airspeed < still_airspeed }
 
 fn Whirl.drag(self) -> F64 { @rate * (friction + air_drag * @rate.abs()) }
 fn Whirl.weight(self) -> F64 { gravity * @angle.cos() }

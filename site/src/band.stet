@@ -1,0 +1,94 @@
+// The player and her friends, and the rule for handing a swing from her to one of them.
+import ./instrument { Instrument, Sound }
+import ./player { Player }
+import ./vector { Vector }
+import ./whirl { Whirl }
+
+pub table Friend | title: Str {
+  ines           | "Ines"
+  kofi           | "Kofi"
+  mei            | "Mei"
+  otto           | "Otto"
+}
+
+// What a friend is swinging. She caught it `ticks` ago, when it was thrown from `thrown_from`.
+pub data Part { whirl: Whirl, thrown_from: Vector, ticks: Int = 0, is_stopping: Bool = false }
+
+pub type Refusal = silent | unsteady(turns: Int) | nobody_free
+
+pub type Band { pub readonly player: Player, parts: [Part?; 4] = [none; 4] }
+
+pub fn Band.new(instrument: Instrument) -> Band {
+  claim every friend: Friend { result.is_free(friend) }
+
+  Band { player: Player(instrument) }
+}
+
+pub fn Band.part_of(self, friend: Friend) -> read Part? { @parts[Int(friend)] }
+
+// The sound that a friend is keeping up. One who is winding down isn't keeping up any.
+pub fn Band.kept_by(self, friend: Friend) -> Sound? {
+  part = try @parts[Int(friend)]
+  if part.is_stopping { none } else { part.whirl.sound() }
+}
+
+pub fn Band.is_free(self, friend: Friend) -> Bool { @kept_by(friend) is none }
+
+// Who would take the next swing.
+pub fn Band.next_free(self) -> Friend? { Friend.all.first_where(friend => @is_free(friend)) }
+
+// Gives the player's swing to a friend, and returns who took it.
+pub fn Band.hand_over(edit self) -> Friend {
+  claim succeeds
+    == (old @player.streak.turns.size >= 3 and (any friend: Friend { old @is_free(friend) }))
+  claim if fails { identical(self, old self) }
+
+  // The friend had nothing to lose, and goes on with the very sound that the player was making.
+  claim if succeeds { old @is_free(result) and not @is_free(result) }
+  claim if succeeds { @kept_by(result) == old @player.whirl.sound() }
+  claim if succeeds {
+    every other: Friend { other == result or @kept_by(other) == old @kept_by(other) }
+  }
+
+  // The same three turns can't be spent twice.
+  claim if succeeds {
+    @player.streak.turns.is_empty() and @player.whirl.sound() is none
+  }
+
+  if @player.whirl.sound() is none { fail Refusal.silent }
+  if not @player.streak.is_steady() { fail Refusal.unsteady(@player.streak.turns.size) }
+  friend = @next_free() else fail Refusal.nobody_free
+  @parts[Int(friend)] = Part { whirl: @player.whirl, thrown_from: @player.hand.position }
+  @player.pick_up(@player.whirl.instrument)
+  friend
+}
+
+pub fn Band.stop(edit self, friend: Friend) {
+  claim every other: Friend {
+    @kept_by(other) == if other == friend { none } else { old @kept_by(other) }
+  }
+
+  if edit @parts[Int(friend)] is some(part) { part.is_stopping = true }
+}
+
+pub fn Band.pick_up(edit self, instrument: Instrument) {
+  claim every friend: Friend { @kept_by(friend) == old @kept_by(friend) }
+
+  @player.pick_up(instrument)
+}
+
+pub fn Band.tick(edit self, target: Vector?) {
+  // Time alone never makes a friend start, stop or change her note.
+  claim every friend: Friend { @kept_by(friend) == old @kept_by(friend) }
+
+  @player.tick(target)
+  for edit part in @parts { tick_part(edit part) }
+}
+
+fn tick_part(edit slot: Part?) {
+  if edit slot is some(part) {
+    part.ticks += 1
+    if part.is_stopping { part.whirl.wind_down() } else { part.whirl.keep_up() }
+    if part.is_stopping and part.whirl.is_still() { slot = none }
+  }
+}
