@@ -1,0 +1,37 @@
+// Helpers that play the page as a person would.
+import math { tau }
+import test_tabs { BrowserTab, css, open_tab, wait }
+import ./hand { overhead }
+import ./vector { Vector, heading }
+
+pub const field = css("#field")
+
+const moves_per_second = 25
+
+// Fewer frames make a long test quicker, and the swing's ticks don't depend on them.
+pub fn open_page() -> BrowserTab {
+  tab = open_tab("/")
+  tab.set_frame_rate(moves_per_second)
+  tab
+}
+
+pub fn press(tab: BrowserTab, center: Vector = overhead) {
+  tab.point_at(field, center.x + 55.0, center.y)
+  tab.pointer_down()
+}
+
+// Draws whole clockwise circles, at this many a second.
+pub fn circle(tab: BrowserTab, pace: F64, turns: Int, center: Vector = overhead) {
+  moves = (F64(turns * moves_per_second) / pace).round().to_int_clamped()
+  for move in 1..=moves {
+    place = center + heading(tau * F64(turns * move) / F64(moves)) * 55.0
+    tab.point_at(field, place.x, place.y)
+    wait(1s / moves_per_second)
+  }
+}
+
+// The numbers in an attribute such as "translate(3 -4.5)".
+pub fn numbers_in(tab: BrowserTab, selector: Str, attribute: Str) -> List<F64> {
+  text = tab.attribute(css(selector), attribute) else panic("{selector} has no {attribute}")
+  text.replace("(", " ").replace(")", " ").words().list().filter_map(word => word.to_float())
+}

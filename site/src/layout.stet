@@ -1,0 +1,30 @@
+// Where everything stands, in a wide window and in a tall one.
+import ./vector { Vector }
+
+// The player stands on the picture's bottom edge, which is this far below her head.
+pub const bottom = 130.0
+
+pub table Layout | width: F64 | height: F64 | horizon: F64 {
+  wide           | 960.0      | 540.0       | 10.0
+  tall           | 460.0      | 690.0       | -215.0
+}
+
+pub fn layout_for(window_width: Int, window_height: Int) -> Layout {
+  if window_width < window_height { :tall } else { :wide }
+}
+
+pub fn Layout.top(self) -> F64 { bottom - @height }
+pub fn Layout.view_box(self) -> Text { "{-@width / 2.0} {@top()} {@width} {@height}" }
+
+// The place in the picture that's under a pixel of its element. The picture is as large as will
+// fit, and is centered on the element's bottom edge.
+pub fn Layout.place_at(self, pixel: Vector, size: Vector) -> Vector {
+  scale = min(size.x / @width, size.y / @height)
+  Vector { x: (pixel.x - size.x / 2.0) / scale, y: bottom - (size.y - pixel.y) / scale }
+}
+
+expect Layout.wide.place_at(Vector { x: 1160.0, y: 820.0 }, Vector { x: 2320.0, y: 1080.0 })
+  == Vector {}
+
+expect Layout.tall.place_at(Vector { x: 0.0, y: 55.0 }, Vector { x: 230.0, y: 400.0 })
+  == Vector { x: -230.0, y: -560.0 }

@@ -1,0 +1,65 @@
+// The state of the page, and everything that the player can do to it.
+import ./air { ticks_per_second }
+import ./band { Band }
+import ./control { Control, Grasp }
+import ./layout { Layout, layout_for }
+import ./vector { Vector }
+
+// A hidden tab gets no frames, so a longer gap than this isn't made up for.
+const longest_frame_ms = 100.0
+
+pub var band = Band(:tube(:short))
+pub var control = Control.resting
+pub var layout = window_layout()
+
+task run {
+  var last_frame = await Window.next_frame(), ticks_due = 0.0
+  loop {
+    now = await Window.next_frame()
+    ticks_due += min(now - last_frame, longest_frame_ms) * F64(ticks_per_second) / 1000.0
+    last_frame = now
+    while ticks_due >= 1.0 {
+      tick()
+      ticks_due -= 1.0
+    }
+  }
+}
+
+fn tick() { @band.tick(@control.target()) }
+
+fn window_layout() -> Layout {
+  (width, height) = Window.size()
+  layout_for(width, height)
+}
+
+task follow_window {
+  loop {
+    await Window.wait_for(["resize"])
+    @layout = window_layout()
+  }
+}
+
+// A button that's let go in another window is never reported.
+task drop_on_blur {
+  loop {
+    await Window.wait_for(["blur"])
+    @control = :resting
+  }
+}
+
+// The first pointer to come down has the swing until it's lifted.
+pub fn grab(pointer_id: Int, place: Vector) {
+  if @control is not :pointer(_) { @control = :pointer(Grasp(pointer_id, place)) }
+}
+
+pub fn drag(pointer_id: Int, place: Vector) {
+  if edit @control is :pointer(grasp) and grasp.pointer_id == pointer_id { grasp.move_to(place) }
+}
+
+pub fn drop(pointer_id: Int) {
+  if is_held_by(pointer_id) { @control = :resting }
+}
+
+fn is_held_by(pointer_id: Int) -> Bool {
+  @control is :pointer(grasp) and grasp.pointer_id == pointer_id
+}

@@ -1,0 +1,59 @@
+// The player, seen from behind so that her left ear is on the left, as it is in headphones.
+import ../player { Player }
+import ../vector { Vector }
+import ./svg { at }
+import ./swung { Swung }
+
+const shoulder = Vector { x: 52.0, y: 88.0 }
+
+pub view Girl(player: Player) {
+  live hand = player.hand.position
+
+  // She leans a little after the far end.
+  live lean = (@hand.x + player.whirl.tip().x * 0.5) / 60.0
+
+  <path class="sleeve" d={arm(@hand)}/>
+  <path class="sleeve stripes" d={arm(@hand)}/>
+  <path class="neck" d="M -14 30 H 14 L 17 70 H -17 Z"/>
+  <path class="jumper" d="M -84 134 Q -84 66 -22 60 H 22 Q 72 64 74 134 Z"/>
+  <path class="knit" d="M -72 96 Q 0 108 64 96 M -80 116 Q 0 128 71 116"/>
+  <rect class="collar" x="-25" y="52" width="50" height="15" rx="7.5"/>
+  <g transform="rotate({@lean.to_fixed(1)} 0 50)">
+    <g transform="scale(-1 1)"><EarShape/></g>
+    <EarShape/>
+    <Hair/>
+  </g>
+  <g class="held" transform="translate({at(@hand)})">
+    <Swung whirl={player.whirl}/>
+    <circle class="fist" r="14"/>
+    <path class="fingers" d="M -6 -9 v 7 M 0 -10 v 8 M 6 -9 v 7"/>
+  </g>
+}
+
+// Her elbow swings out to the right, to keep the arm clear of her ear.
+fn arm(hand: Vector) -> Text {
+  elbow = Vector { x: 150.0 + hand.x * 0.1, y: 62.0 + hand.y * 0.12 }
+  wrist = hand
+    + Vector { x: 78.0 - hand.x * 0.45, y: 55.0 + hand.y * -0.12 - max(-hand.x, 0.0) * 0.9 }
+  "M {at(shoulder)} C {at(elbow)} {at(wrist)} {at(hand)}"
+}
+
+view EarShape() {
+  <g transform="translate(42 4)">
+    <path class="ear" d="M -4 -12 C 6 -36 40 -32 37 -4 C 35 12 24 15 20 24 C 15 33 0 31 -4 18 Z"/>
+    <path class="fold" d="M 8 -10 C 14 -24 30 -20 28 -5 C 27 3 20 7 16 13 M 9 0 C 15 -6 20 1 13 6"/>
+  </g>
+}
+
+view Hair() {
+  <circle class="hair" cy="-58" r="20"/>
+  <path
+    class="hair"
+    d="M -47 0 C -50 -62 50 -62 47 0 C 46 22 30 38 16 42 Q 0 37 -16 42 C -30 38 -46 22 -47 0"
+  />
+  <path
+    class="locks"
+    d="M -6 -38 Q -34 -20 -34 14 M -2 -36 Q -16 -6 -13 28 M 2 -36 Q 14 -6 12 28 M 6 -38 Q 34 -20 33 14 M -10 -62 q 6 -11 18 -4"
+  />
+  <rect class="ribbon" x="-15" y="-48" width="30" height="8" rx="4"/>
+}

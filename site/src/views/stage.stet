@@ -1,0 +1,32 @@
+// The picture that's played on.
+import ../play
+import ../vector { Vector }
+import ./girl { Girl }
+import ./scenery { Scenery }
+
+fn place_of(event: PointerEvent) -> Vector {
+  play.layout.place_at(
+    Vector { x: event.x, y: event.y },
+    Vector { x: event.width, y: event.height },
+  )
+}
+
+pub view Stage() {
+  <div class="stage">
+    <Scenery layout={play.layout}/>
+    <svg
+      id="field"
+      class.holding={play.control is :pointer(_)}
+      viewBox={play.layout.view_box()}
+      preserveAspectRatio="xMidYMax"
+      role="group"
+      aria-label="A hillside at sunset"
+      on.pointerdown={if event.button == 0 { play.grab(event.id, place_of(event)) }}
+      on.pointermove={play.drag(event.id, place_of(event))}
+      on.pointerup={play.drop(event.id)}
+      on.pointercancel={play.drop(event.id)}
+    >
+      <Girl player={play.band.player}/>
+    </svg>
+  </div>
+}
