@@ -4,7 +4,10 @@
 
 :root {
   --night: #171233;
+  --panel: #261f4b;
+  --panel-lit: #372d66;
   --cream: #fff1d6;
+  --dim: #b9addb;
   --font-heading: "Iowan Old Style", "Palatino Linotype", Palatino, Georgia, serif;
 }
 
@@ -16,4 +19,16 @@ main {
   grid-template: minmax(0, 1fr) auto / minmax(0, 1fr);
   height: 100dvh;
   color: var(--cream);
+}
+
+.dock {
+  display: grid;
+  grid-template-columns: minmax(0, 3fr) minmax(0, 4.4fr) minmax(0, 2.4fr);
+  gap: 8px 28px;
+  align-items: start;
+  box-sizing: border-box;
+  width: 100%;
+  max-width: 1280px;
+  margin: 0 auto;
+  padding: 10px 24px 16px;
 }

@@ -1,5 +1,5 @@
-import test_tabs { BrowserTab, css, wait }
-import ./gestures { circle, field, numbers_in, open_page, press }
+import test_tabs { BrowserTab, becomes_true, css, wait }
+import ./gestures { aim_for, circle, field, numbers_in, open_page, press, text_of }
 import ./vector { Vector }
 
 with test_tabs
@@ -28,4 +28,53 @@ test "circles swing the tube even far from her hand" {
   expect not is_sounding(tab)
   circle(tab, 1.5, 4, center: corner)
   expect is_sounding(tab)
+}
+
+fn rung(tab: BrowserTab) -> Text { text_of(tab, ".ladder [aria-current=true]") }
+
+test "the gauge shows the note, the harmonic and the airspeed as the keys go up and down" {
+  tab = open_page()
+  expect text_of(tab, ".ladder") == "silent C4 G4 C5 E5 G5 B♭5 C6"
+  expect rung(tab) == "silent" and text_of(tab, ".readout") == "Airspeed 0.0 m/s Silent"
+
+  aim_for(tab, 5)
+  wait(500ms)
+  expect rung(tab) == "silent"
+  wait(8s)
+  expect rung(tab) == "E5" and text_of(tab, "#sound") == "Harmonic 5 · 660 Hz"
+
+  // Halfway between the fifth and the sixth threshold is 18.15 m/s, or 61% of the ladder.
+  expect ["18.0", "18.1", "18.2"].any(speed => tab.is_visible("Airspeed {speed} m/s"))
+  expect (tab.attribute(css(".needle"), "style") else "").contains("left: 61")
+
+  tab.press("down")
+  wait(4s)
+  expect rung(tab) == "C5"
+  for _ in 0..3 { tab.press("down") }
+  wait(8s)
+  expect rung(tab) == "silent"
+}
+
+test "a new instrument starts from rest, but choosing the same one again changes nothing" {
+  tab = open_page()
+  aim_for(tab, 3)
+  wait(5s)
+  tab.click("Short tube")
+  expect rung(tab) == "G4"
+  tab.click("Long tube")
+  expect text_of(tab, ".rack [aria-pressed=true]") == "Long"
+  expect text_of(tab, ".ladder") == "silent F3 C4 F4 A4 C5 E♭5 F5" and rung(tab) == "silent"
+  wait(7s)
+  expect text_of(tab, "#sound") == "Harmonic 3 · 264 Hz"
+}
+
+test "a slat is shown to reverse just as its needle reaches the end" {
+  tab = open_page()
+  tab.press("4")
+  expect text_of(tab, "#spin") == "cord"
+  aim_for(tab, 4)
+  expect becomes_true(3s, () => text_of(tab, "#spin") == "spinning →")
+  expect becomes_true(6s, () => text_of(tab, "#spin") == "← spinning")
+  needle = tab.attribute(css(".needle"), "style") else ""
+  expect needle.contains("left: 100%") or needle.contains("left: 99.")
 }

@@ -35,3 +35,10 @@ pub fn numbers_in(tab: BrowserTab, selector: Str, attribute: Str) -> List<F64> {
   text = tab.attribute(css(selector), attribute) else panic("{selector} has no {attribute}")
   text.replace("(", " ").replace(")", " ").words().list().filter_map(word => word.to_float())
 }
+
+// Sets the keys stirring toward a harmonic, from rest.
+pub fn aim_for(tab: BrowserTab, harmonic: Int) {
+  for _ in 2..=harmonic { tab.press("up") }
+}
+
+pub fn text_of(tab: BrowserTab, selector: Str) -> Text { tab.texts(css(selector)).join(" | ") }

@@ -8,6 +8,18 @@ pub type Instrument = tube(Tube) | slat(Slat)
 
 pub type Sound = note(Note) | growl(Slat)
 
+pub const instruments: List<Instrument> = [
+  :tube(:long), :tube(:middle), :tube(:short), :slat(:bull), :slat(:hornet),
+]
+
+pub table Instrument.title(self) -> Str {
+  :tube(:long)   => "Long tube"
+  :tube(:middle) => "Middle tube"
+  :tube(:short)  => "Short tube"
+  :slat(:bull)   => "Bull"
+  :slat(:hornet) => "Hornet"
+}
+
 pub fn Instrument.centimeters(self) -> Int {
   match self {
     :tube(tube) => tube.centimeters

@@ -2,6 +2,7 @@
 import ./air { ticks_per_second }
 import ./band { Band }
 import ./control { Control, Grasp }
+import ./instrument { Instrument }
 import ./layout { Layout, layout_for }
 import ./vector { Vector }
 
@@ -11,6 +12,8 @@ const longest_frame_ms = 100.0
 pub var band = Band(:tube(:short))
 pub var control = Control.resting
 pub var layout = window_layout()
+
+pub live instrument = @band.player.whirl.instrument
 
 task run {
   var last_frame = await Window.next_frame(), ticks_due = 0.0
@@ -25,7 +28,10 @@ task run {
   }
 }
 
-fn tick() { @band.tick(@control.target()) }
+fn tick() {
+  @control.tick(@instrument)
+  @band.tick(@control.target())
+}
 
 fn window_layout() -> Layout {
   (width, height) = Window.size()
@@ -43,9 +49,17 @@ task follow_window {
 task drop_on_blur {
   loop {
     await Window.wait_for(["blur"])
-    @control = :resting
+    if @control is :pointer(_) { @control = :resting }
   }
 }
+
+// Choosing the one that she's already swinging leaves it swinging.
+pub fn pick_up(chosen: Instrument) {
+  if chosen != @instrument { @band.pick_up(chosen) }
+}
+
+pub fn speed_up() { @control.speed_up() }
+pub fn slow_down() { @control.slow_down() }
 
 // The first pointer to come down has the swing until it's lifted.
 pub fn grab(pointer_id: Int, place: Vector) {

@@ -1,0 +1,35 @@
+// The buttons that choose an instrument.
+import ../instrument { Instrument, instruments }
+import ../play
+import ../slat { Cord }
+import ./swung { SlatShape, TubeShape, color_of }
+
+pub view Rack() {
+  <div class="rack" role="group" aria-label="Instruments">
+    for instrument in instruments key instrument.title() {
+      <button
+        class="plain"
+        style.color={color_of(instrument)}
+        aria-label={instrument.title()}
+        aria-pressed={instrument == play.instrument}
+        on.click={play.pick_up(instrument)}
+      >
+        <Thumbnail instrument={instrument}/>
+        <span>{instrument.title().strip_suffix(" tube") else instrument.title()}</span>
+      </button>
+    }
+  </div>
+}
+
+view Thumbnail(instrument: Instrument) {
+  live length = F64(instrument.centimeters()) * 0.7
+
+  <svg viewBox="-70 -48 140 96" aria-hidden="true">
+    <g transform="rotate(-30) translate({-@length / 2.0} -4)">
+      match instrument {
+        :tube(_) => <TubeShape length={@length} bow={22.0}/>
+        :slat(slat) => <SlatShape length={@length} cord={Cord(slat)}/>
+      }
+    </g>
+  </svg>
+}
