@@ -19,6 +19,7 @@ main {
   grid-template: minmax(0, 1fr) auto / minmax(0, 1fr);
   height: 100dvh;
   color: var(--cream);
+  background: var(--night);
 }
 
 .dock {
@@ -32,3 +33,11 @@ main {
   margin: 0 auto;
   padding: 10px 24px 16px;
 }
+
+.coach {
+  grid-column: 1 / -1;
+  margin: 0 0 4px;
+  font: 1.2rem / 1.3 var(--font-heading);
+  text-align: center;
+}
+.coach.ready { color: #b6ff9e }

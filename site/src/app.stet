@@ -1,4 +1,5 @@
 import widgets/shortcuts
+import ./coach { advice }
 import ./commands { commands, perform }
 import ./play
 import ./views/gauge { Gauge }
@@ -14,6 +15,9 @@ view Page() {
   >
     <Stage/>
     <footer class="dock">
+      <p class="coach" class.ready={play.is_ready} role="status">
+        {advice(play.band, play.control, play.outcome)}
+      </p>
       <Rack/>
       <Gauge whirl={play.band.player.whirl}/>
     </footer>

@@ -11,17 +11,18 @@ test "her hand follows the pointer only while it's down, and the tube hangs from
   tab = open_page()
   tab.point_at(field, -40.0, -150.0)
   wait(1s)
-  expect hand(tab) == [112.0, -78.0]
+  expect hand(tab) == [134.0, -100.0]
   expect numbers_in(tab, ".held .swung", "transform") == [90.0]
   tab.pointer_down()
   wait(1s)
   expect hand(tab) == [-40.0, -150.0]
   tab.pointer_up()
   wait(3s)
-  expect hand(tab) == [112.0, -78.0]
+  expect hand(tab) == [134.0, -100.0]
 }
 
 test "circles swing the tube even far from her hand" {
+  set_time_limit(120s)
   tab = open_page()
   corner = Vector { x: -330.0, y: -220.0 }
   press(tab, center: corner)

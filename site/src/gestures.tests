@@ -11,11 +11,12 @@ const moves_per_second = 25
 // Fewer frames make a long test quicker, and the swing's ticks don't depend on them.
 pub fn open_page() -> BrowserTab {
   tab = open_tab("/")
-  tab.set_frame_rate(moves_per_second)
+  tab.set_frame_rate(10)
   tab
 }
 
 pub fn press(tab: BrowserTab, center: Vector = overhead) {
+  tab.set_frame_rate(moves_per_second)
   tab.point_at(field, center.x + 55.0, center.y)
   tab.pointer_down()
 }
@@ -42,3 +43,16 @@ pub fn aim_for(tab: BrowserTab, harmonic: Int) {
 }
 
 pub fn text_of(tab: BrowserTab, selector: Str) -> Text { tab.texts(css(selector)).join(" | ") }
+
+pub fn coach(tab: BrowserTab) -> Text { text_of(tab, ".coach") }
+
+// What each friend who is swinging has on her tag.
+pub fn kept(tab: BrowserTab) -> List<Text> { tab.texts(css(".stop")) }
+
+// Swings an instrument up to a harmonic with the keys, and hands it over.
+pub fn stack(tab: BrowserTab, instrument: Str, harmonic: Int) {
+  tab.click(instrument)
+  aim_for(tab, harmonic)
+  wait(9s)
+  tab.press("h")
+}

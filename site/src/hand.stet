@@ -3,9 +3,9 @@ import ./air { tick_seconds }
 import ./vector { Vector }
 
 // The hand stays within `reach` of this point over her head.
-pub const overhead = Vector { x: 0.0, y: -125.0 }
-pub const reach = 135.0
-pub const resting_place = Vector { x: 112.0, y: -78.0 }
+pub const overhead = Vector { x: 0.0, y: -138.0 }
+pub const reach = 140.0
+pub const resting_place = Vector { x: 134.0, y: -100.0 }
 
 // How quickly the hand closes on where it's wanted, in radians a second of a damped spring.
 const briskness = 42.0

@@ -20,6 +20,17 @@ pub table Instrument.title(self) -> Str {
   :slat(:hornet) => "Hornet"
 }
 
+pub fn Sound.label(self) -> Text {
+  if self is :note(note) { note.label() } else { "growl" }
+}
+
+pub fn Sound.instrument(self) -> Instrument {
+  match self {
+    :note(note) => :tube(note.tube)
+    :growl(slat) => :slat(slat)
+  }
+}
+
 pub fn Instrument.centimeters(self) -> Int {
   match self {
     :tube(tube) => tube.centimeters

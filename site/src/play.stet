@@ -1,6 +1,7 @@
 // The state of the page, and everything that the player can do to it.
 import ./air { ticks_per_second }
-import ./band { Band }
+import ./band { Band, Friend }
+import ./coach { Outcome }
 import ./control { Control, Grasp }
 import ./instrument { Instrument }
 import ./layout { Layout, layout_for }
@@ -11,9 +12,13 @@ const longest_frame_ms = 100.0
 
 pub var band = Band(:tube(:short))
 pub var control = Control.resting
+pub var outcome: Outcome? = none
 pub var layout = window_layout()
 
 pub live instrument = @band.player.whirl.instrument
+
+// Whether letting go now would hand the swing over.
+pub live is_ready = @control is not :resting and @band.player.streak.is_steady()
 
 task run {
   var last_frame = await Window.next_frame(), ticks_due = 0.0
@@ -61,6 +66,33 @@ pub fn pick_up(chosen: Instrument) {
 pub fn speed_up() { @control.speed_up() }
 pub fn slow_down() { @control.slow_down() }
 
+pub fn stop(friend: Friend) {
+  @band.stop(friend)
+  @outcome = none
+}
+
+pub fn hush() {
+  for friend in Friend.all { stop(friend) }
+}
+
+pub fn offer() {
+  friend = @band.hand_over() catch refusal {
+    announce(:refused(refusal))
+    return
+  }
+
+  if @control is :keys(_) { @control = :resting }
+  announce(:taken(friend, @band.kept_by(friend) else panic("a friend keeps what she takes")))
+}
+
+action announce(latest: Outcome) {
+  restart if running
+
+  @outcome = latest
+  await sleep(3s)
+  @outcome = none
+}
+
 // The first pointer to come down has the swing until it's lifted.
 pub fn grab(pointer_id: Int, place: Vector) {
   if @control is not :pointer(_) { @control = :pointer(Grasp(pointer_id, place)) }
@@ -70,6 +102,14 @@ pub fn drag(pointer_id: Int, place: Vector) {
   if edit @control is :pointer(grasp) and grasp.pointer_id == pointer_id { grasp.move_to(place) }
 }
 
+// Lifting the pointer offers the swing to a friend, if it's sounding.
+pub fn let_go(pointer_id: Int) {
+  if not is_held_by(pointer_id) { return }
+  @control = :resting
+  if @band.player.whirl.sound() is not none { offer() }
+}
+
+// A gesture that the browser cuts short offers nothing.
 pub fn drop(pointer_id: Int) {
   if is_held_by(pointer_id) { @control = :resting }
 }

@@ -49,6 +49,15 @@ test "slow circles, a flick and a straight shake make no sound" {
   expect sung(edit player, held(each(circles(0.6, 10), flick, shake))) == [0]
 }
 
+test "an even hand is steady within six seconds, and stays so" {
+  pace = F64(each(10..30)) / 10.0
+  var player = Player(:slat(:bull))
+  for tick, place in circles(pace, 12) {
+    player.tick(place)
+    if tick > 6 * ticks_per_second { expect player.streak.is_steady() }
+  }
+}
+
 test "an uneven hand can still make three steady turns" {
   var player = Player(:tube(:short)), steady_ticks = 0
   for place in circles(1.4, 10, wobble: 0.12) {

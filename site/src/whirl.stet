@@ -10,9 +10,8 @@ import ./vector { Vector, heading }
 // Rates are in radians a second, and the forces here in radians a second squared.
 const top_rate = 36.0
 const strongest_wrist = 7.0
-const strongest_tug = 3.0
 const gravity = 5.0
-const wrist_strength = 1.9
+const wrist_strength = 2.2
 const friction = 0.16
 const air_drag = 0.008
 const braking = 1.6
@@ -58,9 +57,13 @@ pub fn Whirl.drive(edit self, hand: Hand) {
 
   // The wrist leans toward the hand's own pace, and the hand's pull tugs the far end into step.
   wrist = (wrist_strength * (hand.stir_rate() - @rate)).clamp(-strongest_wrist, strongest_wrist)
-  tug = hand.pull.limited_to(strongest_tug * @length()).cross(heading(@angle)) / @length()
+  tug = hand.pull.limited_to(@strongest_tug() * @length()).cross(heading(@angle)) / @length()
   @push(hand.grip() * (wrist + tug + @drag() - support * @weight()))
 }
+
+// A hanging instrument is easily tugged about. A whirling one is only nudged, since a hard tug into
+// step would make its turns uneven under an even hand.
+fn Whirl.strongest_tug(self) -> F64 { max(3.0 - 0.7 * @rate.abs(), 0.09 * @rate.abs()) }
 
 // One tick in a friend's hand, which holds the air exactly as it was handed over.
 pub fn Whirl.keep_up(edit self) {

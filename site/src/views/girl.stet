@@ -32,9 +32,9 @@ pub view Girl(player: Player) {
 
 // Her elbow swings out to the right, to keep the arm clear of her ear.
 fn arm(hand: Vector) -> Text {
-  elbow = Vector { x: 150.0 + hand.x * 0.1, y: 62.0 + hand.y * 0.12 }
+  elbow = Vector { x: 135.0 - hand.x * 0.2, y: 62.0 + hand.y * 0.12 }
   wrist = hand
-    + Vector { x: 78.0 - hand.x * 0.45, y: 55.0 + hand.y * -0.12 - max(-hand.x, 0.0) * 0.9 }
+    + Vector { x: 78.0 - hand.x * 0.78, y: 55.0 - hand.y * 0.12 + min(hand.x, 0.0) * 0.9 }
   "M {at(shoulder)} C {at(elbow)} {at(wrist)} {at(hand)}"
 }
 

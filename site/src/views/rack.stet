@@ -22,7 +22,7 @@ pub view Rack() {
 }
 
 view Thumbnail(instrument: Instrument) {
-  live length = F64(instrument.centimeters()) * 0.7
+  live length = F64(instrument.centimeters()) * if instrument is :tube(_) { 0.66 } else { 0.78 }
 
   <svg viewBox="-70 -48 140 96" aria-hidden="true">
     <g transform="rotate(-30) translate({-@length / 2.0} -4)">

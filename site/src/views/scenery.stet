@@ -1,7 +1,10 @@
 // The sunset behind everything. It's a picture of its own, so that it isn't painted at each frame,
 // and it runs far past its view box to fill a window of any shape.
 import random
+import ../band { Friend }
 import ../layout { Layout }
+import ../placing { feet_of }
+import ./svg { placement }
 
 data Star { x: F64, y: F64, radius: F64 }
 
@@ -10,9 +13,9 @@ const stars = scatter_stars()
 // They thin out toward the horizon, where the sky is still bright.
 fn scatter_stars() -> List<Star> {
   var rng = random.new(7), scattered = List<Star>()
-  for _ in 0..170 {
+  for _ in 0..260 {
     x = (1700.0 * rng.float() - 850.0).round()
-    y = (-640.0 + 470.0 * rng.float() * rng.float().sqrt()).round()
+    y = (-600.0 + 480.0 * rng.float() * rng.float().sqrt()).round()
     scattered.push(Star { x, y, radius: (0.5 + rng.float() * rng.float()).round_to(1) })
   }
 
@@ -44,9 +47,10 @@ pub view Scenery(layout: Layout) {
         <circle cx={star.x} cy={star.y} r={star.radius} fill="#fff4dd" opacity={star.radius * 0.6}/>
       }
       <ellipse cy="-10" rx="420" ry="230" fill="url(#sunglow)"/>
-      <circle cy="-6" r="104" fill="#ffe7b0"/>
+      <circle cy="10" r="100" fill="#ffe7b0"/>
       <Hills/>
     </g>
+    <Knolls layout={layout}/>
     <path
       fill="#171233"
       d="M -4000 122 H -700 Q -350 134 -150 112 T 150 112 T 700 122 H 4000 V 900 H -4000 Z"
@@ -57,7 +61,7 @@ pub view Scenery(layout: Layout) {
 view Hills() {
   <path
     fill="#b75a78"
-    d="M -4000 -10 H -1000 Q -800 -70 -640 -30 T -380 -34 T -170 -4 T 120 2 T 330 -30 T 600 -26 T 1000 -10 H 4000 V 900 H -4000 Z"
+    d="M -4000 -10 H -1000 Q -800 -70 -640 -30 T -380 -34 T -170 -4 T 120 2 T 330 -22 Q 440 -52 600 -26 T 1000 -10 H 4000 V 900 H -4000 Z"
   />
   <path
     fill="#7d4076"
@@ -75,4 +79,20 @@ view Hills() {
     fill="url(#meadow)"
     d="M -4000 50 H -900 Q -640 20 -400 48 T 0 56 T 420 46 T 900 50 H 4000 V 900 H -4000 Z"
   />
+}
+
+// Each friend stands on a rise of her own.
+view Knolls(layout: Layout) {
+  <linearGradient id="knoll" x2="0" y2="1">
+    <stop offset="0" stop-color="#2f2258"/>
+    <stop offset="0.3" stop-color="#2f2258"/>
+    <stop offset="0.8" stop-color="#2f2258" stop-opacity="0"/>
+  </linearGradient>
+  for friend in Friend.all {
+    <path
+      fill="url(#knoll)"
+      transform={placement(feet_of(friend, layout))}
+      d="M -125 70 Q -70 -3 0 -3 T 125 70 Z"
+    />
+  }
 }

@@ -1,7 +1,9 @@
 // The picture that's played on.
 import ../play
 import ../vector { Vector }
+import ./friends { Friends }
 import ./girl { Girl }
+import ./ring { Ring }
 import ./scenery { Scenery }
 
 fn place_of(event: PointerEvent) -> Vector {
@@ -23,9 +25,11 @@ pub view Stage() {
       aria-label="A hillside at sunset"
       on.pointerdown={if event.button == 0 { play.grab(event.id, place_of(event)) }}
       on.pointermove={play.drag(event.id, place_of(event))}
-      on.pointerup={play.drop(event.id)}
+      on.pointerup={play.let_go(event.id)}
       on.pointercancel={play.drop(event.id)}
     >
+      <Friends/>
+      <Ring player={play.band.player} is_held={play.control is not :resting}/>
       <Girl player={play.band.player}/>
     </svg>
   </div>

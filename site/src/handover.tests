@@ -1,0 +1,80 @@
+import test_tabs { BrowserTab, becomes_true, css, wait }
+import ./gestures { aim_for, circle, coach, field, kept, open_page, press, stack, text_of }
+
+with test_tabs
+
+fn turns(tab: BrowserTab) -> Int { tab.count(css(".ring .counted")) }
+
+test "a friend says no after two steady turns, and takes the note after three" {
+  tab = open_page()
+  tab.press("h")
+  expect coach(tab) == "There's nothing to hand over until it sounds."
+
+  aim_for(tab, 3)
+  expect becomes_true(9s, () => turns(tab) == 2)
+  tab.press("h")
+  expect coach(tab) == "Not yet! That was 2 of 3 steady turns."
+  expect kept(tab).is_empty() and text_of(tab, "#ines .bubble") == "Not yet!"
+
+  expect becomes_true(5s, () => turns(tab) == 3)
+  expect coach(tab) == "Steady! Press H and Ines will take it."
+  expect text_of(tab, "#ines .bubble") == "Ready!"
+  tab.press("h")
+  expect coach(tab) == "Ines has your G4. Swing another to go with it."
+  expect text_of(tab, "#sound") == "Silent"
+
+  tab.press("h")
+  wait(20s)
+  expect kept(tab) == ["G4"] and coach(tab) == "Press and hold, then draw circles to swing it."
+}
+
+test "a fifth swing is refused until a friend is stopped, and then it's hers" {
+  set_time_limit(120s)
+  tab = open_page()
+  stack(tab, "Long tube", 5)
+  stack(tab, "Middle tube", 3)
+  stack(tab, "Hornet", 4)
+  stack(tab, "Short tube", 8)
+  stack(tab, "Short tube", 2)
+  expect coach(tab) == "Nobody has a free hand. Tap a friend to stop one."
+  expect kept(tab) == ["A4", "D4", "growl", "C6"]
+
+  tab.press_in("Stop Kofi's D4", "enter")
+  expect coach(tab) == "Steady! Press H and Kofi will take it."
+  tab.press("h")
+  expect kept(tab) == ["A4", "C4", "growl", "C6"]
+
+  tab.click("Stop Ines's A4")
+  expect kept(tab) == ["C4", "growl", "C6"]
+  tab.press("x")
+  expect kept(tab).is_empty()
+  wait(6s)
+  expect tab.count(css(".part")) == 0
+}
+
+test "letting go hands over only a steady swing" {
+  set_time_limit(240s)
+  tab = open_page()
+  press(tab)
+  circle(tab, 1.4, 3)
+  tab.pointer_up()
+  expect coach(tab).starts_with("Not yet!") and kept(tab).is_empty()
+
+  press(tab)
+  circle(tab, 1.4, 6)
+  expect coach(tab) == "Steady! Let go and Ines will take it."
+  tab.pointer_up()
+  expect kept(tab) == ["G4"]
+}
+
+test "a second finger doesn't take the swing, and a touch that's cut short hands nothing over" {
+  tab = open_page()
+  aim_for(tab, 3)
+  wait(9s)
+  tab.finger_down(field, 0.0, -140.0)
+  tab.finger_down(field, 100.0, -300.0, finger: 2)
+  tab.finger_up(finger: 2)
+  expect coach(tab) == "Steady! Let go and Ines will take it."
+  tab.cancel_touch()
+  expect kept(tab).is_empty() and coach(tab) == "It's coasting. Take hold again to keep it going."
+}

@@ -1,0 +1,56 @@
+// The ring over her head. It shows where to draw circles, and then fills with her steady turns.
+import ../hand { overhead }
+import ../player { Player }
+import ../streak { Streak, turns_needed }
+import ./svg { at }
+
+const radius = 50
+
+// The ring is 90 units around, so each turn has an arc of 26 and a gap of 4.
+const arc = 26.0
+
+// A counted turn fills its arc, and the turn under way fills most of the next.
+fn filled(streak: Streak, turn: Int) -> F64 {
+  if turn < streak.turns.size { return 1.0 }
+  if turn == streak.turns.size { 0.9 * streak.turn_fraction() } else { 0.0 }
+}
+
+pub view Ring(player: Player, is_held: Bool) {
+  live streak = player.streak
+
+  <g
+    class="ring"
+    class.steady={is_held and @streak.is_steady()}
+    transform="translate({at(overhead)})"
+    role="img"
+    aria-label="{@streak.turns.size} of {turns_needed} steady turns"
+  >
+    if is_held {
+      for turn in 0..turns_needed {
+        <g transform="rotate({turn * 120 - 82})">
+          <circle class="track" r={radius} pathLength="90" stroke-dasharray="{arc} 90"/>
+          if filled(@streak, turn) > 0.0 {
+            <circle
+              class="turn"
+              class.counted={turn < @streak.turns.size}
+              r={radius}
+              pathLength="90"
+              stroke-dasharray="{(arc * filled(@streak, turn)).to_fixed(1)} 90"
+            />
+          }
+        </g>
+      }
+    } else {
+      <circle class="guide" r={radius} pathLength="90"/>
+      <g class="ghost-pointer">
+        <circle cx={radius} r="14" opacity="0.3"/><circle cx={radius} r="7"/>
+      </g>
+    }
+    if player.whirl.sound() is some(:note(note)) {
+      <text y="13">{note.label()}</text>
+    } else if not is_held {
+      <text class="invitation" y="-3">"hold and"</text>
+      <text class="invitation" y="14">"circle"</text>
+    }
+  </g>
+}
