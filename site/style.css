@@ -7,6 +7,8 @@
   --panel: #261f4b;
   --panel-lit: #372d66;
   --cream: #fff1d6;
+  --sharp: #ffb35c;
+  --flat: #7cc4ff;
   --dim: #b9addb;
   --font-heading: "Iowan Old Style", "Palatino Linotype", Palatino, Georgia, serif;
 }

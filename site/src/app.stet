@@ -5,6 +5,7 @@ import ./play
 import ./views/gauge { Gauge }
 import ./views/rack { Rack }
 import ./views/stage { Stage }
+import ./views/waver { Waver }
 
 view Page() {
   var listener = shortcuts.Listener()
@@ -20,6 +21,7 @@ view Page() {
       </p>
       <Rack/>
       <Gauge whirl={play.band.player.whirl}/>
+      <Waver voice={play.mix.own()}/>
     </footer>
   </main>
 }

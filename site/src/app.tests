@@ -79,3 +79,32 @@ test "a slat is shown to reverse just as its needle reaches the end" {
   needle = tab.attribute(css(".needle"), "style") else ""
   expect needle.contains("left: 100%") or needle.contains("left: 99.")
 }
+
+test "an ear is drawn sharp while the tip on the screen nears it, and flat while it leaves" {
+  (ear, ear_x) = each(("left", -62.0), ("right", 62.0))
+  tab = open_page()
+  expect tab.count(css(".waves")) + tab.count(css(".meter i")) == 0
+  aim_for(tab, 2)
+  wait(6s)
+  tab.set_frame_rate(60)
+  var distances = List<F64>(), sharp_marks = List<Int>()
+  for _ in 0..40 {
+    wait(25ms)
+    distances.push((tip(tab) - Vector { x: ear_x }).length())
+    sharp_marks.push(tab.count(css("#ear-{ear} .sharp")) + tab.count(css(".meter.{ear} .sharp")))
+  }
+
+  // At the frames where the tip turns from nearing to leaving, either answer would be right.
+  for i in 1..39 {
+    if distances[i - 1] > distances[i] > distances[i + 1] { expect sharp_marks[i] == 2 }
+    if distances[i - 1] < distances[i] < distances[i + 1] { expect sharp_marks[i] == 0 }
+  }
+
+  expect sharp_marks.has(0) and sharp_marks.has(2)
+}
+
+// Where the short tube's tip is drawn.
+fn tip(tab: BrowserTab) -> Vector {
+  angle = numbers_in(tab, ".held .swung", "transform")[0].to_radians()
+  Vector { x: hand(tab)[0] + 130.0 * angle.cos(), y: hand(tab)[1] + 130.0 * angle.sin() }
+}

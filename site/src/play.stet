@@ -5,6 +5,7 @@ import ./coach { Outcome }
 import ./control { Control, Grasp }
 import ./instrument { Instrument }
 import ./layout { Layout, layout_for }
+import ./mix { mix_of }
 import ./vector { Vector }
 
 // A hidden tab gets no frames, so a longer gap than this isn't made up for.
@@ -16,6 +17,7 @@ pub var outcome: Outcome? = none
 pub var layout = window_layout()
 
 pub live instrument = @band.player.whirl.instrument
+pub live mix = mix_of(@band, @layout)
 
 // Whether letting go now would hand the swing over.
 pub live is_ready = @control is not :resting and @band.player.streak.is_steady()

@@ -11,3 +11,6 @@
 .hair { fill: #2b1735 }
 .locks { fill: none; stroke: #53305a; stroke-width: 2; stroke-linecap: round }
 .ribbon { fill: #f0565e }
+
+.waves { fill: none; stroke: #3f8fe8; stroke-width: 3; stroke-linecap: round }
+.waves.sharp { stroke: #f2622e }

@@ -1,12 +1,14 @@
 // The player, seen from behind so that her left ear is on the left, as it is in headphones.
+import ../ears { Ear, Heard }
+import ../mix { Voice }
 import ../player { Player }
-import ../vector { Vector }
+import ../vector { Vector, heading }
 import ./svg { at }
 import ./swung { Swung }
 
 const shoulder = Vector { x: 52.0, y: 88.0 }
 
-pub view Girl(player: Player) {
+pub view Girl(player: Player, voice: Voice?) {
   live hand = player.hand.position
 
   // She leans a little after the far end.
@@ -19,8 +21,7 @@ pub view Girl(player: Player) {
   <path class="knit" d="M -72 96 Q 0 108 64 96 M -80 116 Q 0 128 71 116"/>
   <rect class="collar" x="-25" y="52" width="50" height="15" rx="7.5"/>
   <g transform="rotate({@lean.to_fixed(1)} 0 50)">
-    <g transform="scale(-1 1)"><EarShape/></g>
-    <EarShape/>
+    for ear in Ear.all { <EarShape ear={ear} heard={voice?.heard_by(ear) else Heard {}}/> }
     <Hair/>
   </g>
   <g class="held" transform="translate({at(@hand)})">
@@ -38,11 +39,26 @@ fn arm(hand: Vector) -> Text {
   "M {at(shoulder)} C {at(elbow)} {at(wrist)} {at(hand)}"
 }
 
-view EarShape() {
-  <g transform="translate(42 4)">
+// An ear pricks up as the sound gets louder in it. The waves beside it crowd together while the tip
+// is nearing, and spread out while it's leaving.
+view EarShape(ear: Ear, heard: Heard) {
+  live size = (1.0 + 0.45 * heard.loudness * heard.loudness).round_to(3)
+  live spacing = 9.0 - (heard.cents() / 7.0).clamp(-5.0, 5.0)
+
+  <g id="ear-{ear.name}" transform="scale({ear.side} 1) translate(42 4) scale({@size})">
+    if heard.loudness > 0.0 {
+      <g class="waves" class.sharp={heard.pitch > 1.0} opacity={min(heard.loudness * 1.8, 1.0).round_to(2)}>
+        for wave in 0..3 { <path d={wave_at(32.0 + F64(wave) * @spacing)}/> }
+      </g>
+    }
     <path class="ear" d="M -4 -12 C 6 -36 40 -32 37 -4 C 35 12 24 15 20 24 C 15 33 0 31 -4 18 Z"/>
     <path class="fold" d="M 8 -10 C 14 -24 30 -20 28 -5 C 27 3 20 7 16 13 M 9 0 C 15 -6 20 1 13 6"/>
   </g>
+}
+
+fn wave_at(radius: F64) -> Text {
+  middle = Vector { x: 14.0, y: -6.0 }
+  "M {at(middle + heading(-0.6) * radius)} Q {at(middle + heading(0.0) * radius * 1.17)} {at(middle + heading(0.6) * radius)}"
 }
 
 view Hair() {

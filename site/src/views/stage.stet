@@ -30,7 +30,7 @@ pub view Stage() {
     >
       <Friends/>
       <Ring player={play.band.player} is_held={play.control is not :resting}/>
-      <Girl player={play.band.player}/>
+      <Girl player={play.band.player} voice={play.mix.own()}/>
     </svg>
   </div>
 }
