@@ -6,6 +6,7 @@
   --night: #171233;
   --panel: #261f4b;
   --panel-lit: #372d66;
+  --glass: rgb(38 31 75 / 0.72);
   --cream: #fff1d6;
   --sharp: #ffb35c;
   --flat: #7cc4ff;

@@ -1,8 +1,10 @@
 import widgets/shortcuts
+import ./audio/speaker
 import ./coach { advice }
 import ./commands { commands, perform }
 import ./play
 import ./views/gauge { Gauge }
+import ./views/header { Header }
 import ./views/rack { Rack }
 import ./views/stage { Stage }
 import ./views/waver { Waver }
@@ -12,16 +14,26 @@ view Page() {
 
   <main
     class="dark"
-    on.keydown={if @listener.press(event, commands) is some(action) { perform(action) }}
+    on.pointerdown={speaker.wake()}
+    on.pointerup={speaker.wake()}
+    on.keydown={
+      speaker.wake()
+      if @listener.press(event, commands) is some(action) { perform(action) }
+    }
   >
     <Stage/>
-    <footer class="dock">
-      <p class="coach" class.ready={play.is_ready} role="status">
-        {advice(play.band, play.control, play.outcome)}
-      </p>
-      <Rack/>
-      <Gauge whirl={play.band.player.whirl}/>
-      <Waver voice={play.mix.own()}/>
-    </footer>
+    <Header/>
+    <Dock/>
   </main>
+}
+
+view Dock() {
+  <footer class="dock">
+    <p class="coach" class.ready={play.is_ready} role="status">
+      {advice(play.band, play.control, play.outcome)}
+    </p>
+    <Rack/>
+    <Gauge whirl={play.band.player.whirl}/>
+    <Waver voice={play.mix.own()}/>
+  </footer>
 }

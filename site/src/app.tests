@@ -1,4 +1,4 @@
-import test_tabs { BrowserTab, becomes_true, css, wait }
+import test_tabs { BrowserTab, becomes_true, css, open_blank_tab, wait }
 import ./gestures { aim_for, circle, field, numbers_in, open_page, press, text_of }
 import ./vector { Vector }
 
@@ -107,4 +107,22 @@ test "an ear is drawn sharp while the tip on the screen nears it, and flat while
 fn tip(tab: BrowserTab) -> Vector {
   angle = numbers_in(tab, ".held .swung", "transform")[0].to_radians()
   Vector { x: hand(tab)[0] + 130.0 * angle.cos(), y: hand(tab)[1] + 130.0 * angle.sin() }
+}
+
+test "the sound starts at the first key press, and Mute shows whether it's on" {
+  tab = open_page()
+  expect not tab.is_visible("Tap here for sound")
+  tab.press("up")
+  expect becomes_true(5s, () => tab.count(css(".notice")) == 0)
+  expect tab.attribute("Mute", "aria-pressed") == "false"
+  tab.click("Mute")
+  expect tab.attribute("Mute", "aria-pressed") == "true"
+}
+
+test "a touch screen asks for a tap, since a drag can't start the sound" {
+  tab = open_blank_tab()
+  tab.add_touch_screen()
+  tab.visit("/")
+  tab.tap("Tap here for sound")
+  expect becomes_true(5s, () => not tab.is_visible("Tap here for sound"))
 }

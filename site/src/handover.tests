@@ -46,8 +46,8 @@ test "a fifth swing is refused until a friend is stopped, and then it's hers" {
 
   tab.click("Stop Ines's A4")
   expect kept(tab) == ["C4", "growl", "C6"]
-  tab.press("x")
-  expect kept(tab).is_empty()
+  tab.click("Stop all")
+  expect kept(tab).is_empty() and not tab.is_visible("Stop all")
   wait(6s)
   expect tab.count(css(".part")) == 0
 }

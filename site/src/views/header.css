@@ -1,0 +1,39 @@
+header { position: absolute; top: 18px; left: 24px; pointer-events: none }
+h1 { margin: 0; font: 600 1.7rem / 1.1 var(--font-heading); letter-spacing: 0; color: var(--cream) }
+h1 em { font-weight: 400; color: var(--sharp) }
+
+.tools { display: flex; gap: 6px; margin-top: 10px }
+.tools button {
+  min-width: 38px;
+  min-height: 38px;
+  padding: 0 10px;
+  border: 0;
+  border-radius: 19px;
+  background: var(--glass);
+  color: var(--cream);
+  pointer-events: auto;
+}
+.tools button:hover, .tools button[aria-pressed="true"] { background: var(--panel-lit) }
+
+.notice {
+  position: absolute;
+  top: 20%;
+  left: 50%;
+  translate: -50%;
+  width: max-content;
+  margin: 0;
+  padding: 10px 20px;
+  border: 0;
+  border-radius: 24px;
+  background: var(--cream);
+  color: var(--night);
+  font-weight: 600;
+}
+
+/* With a mouse, the first press starts the sound in a moment, so there's nothing to ask for. */
+@media (pointer: fine) {
+  .untried { display: none }
+  .held_back { animation: wait 1s step-end }
+}
+
+@keyframes wait { from { visibility: hidden } }

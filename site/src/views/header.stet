@@ -1,0 +1,30 @@
+// The title, and the buttons that are about the whole page.
+import icons { Icon }
+import ../audio/speaker
+import ../band { Friend }
+import ../play
+
+pub view Header() {
+  <header>
+    <h1>"Whirling Tubes " <em>"& Roarers"</em></h1>
+    <div class="tools">
+      <button
+        aria-label="Mute"
+        title="Mute"
+        aria-pressed={speaker.is_muted}
+        on.click={speaker.toggle_mute()}
+      >
+        <Icon name={if speaker.is_muted { icons.volume_x } else { icons.volume_2 }}/>
+      </button>
+      if Friend.all.any(friend => not play.band.is_free(friend)) {
+        <button on.click={play.hush()}><Icon name={icons.hand}/>"Stop all"</button>
+      }
+    </div>
+  </header>
+  match speaker.status {
+    :untried | :held_back =>
+      <button class="notice {speaker.status.name}" on.click={speaker.wake()}>"Tap here for sound"</button>
+    :unavailable => <p class="notice" role="alert">"This browser can't make the sound here."</p>
+    :playing => {}
+  }
+}
