@@ -39,9 +39,15 @@ pub fn Hand.tick(edit self, target: Vector?) {
   @pull += (acceleration - @pull) * (tick_seconds / jolt_seconds)
   @position += @velocity * tick_seconds
 
-  felt = if target is none { Vector {} } else { @velocity }
-  @swirl += (felt.cross(acceleration) - @swirl) * tick_seconds / memory_seconds
-  @energy += (felt.dot(felt) - @energy) * tick_seconds / memory_seconds
+  // A hand that has let go stops stirring at once, or it would set the next tube going by itself.
+  if target is none {
+    @swirl = 0.0
+    @energy = 0.0
+    return
+  }
+
+  @swirl += (@velocity.cross(acceleration) - @swirl) * tick_seconds / memory_seconds
+  @energy += (@velocity.dot(@velocity) - @energy) * tick_seconds / memory_seconds
 }
 
 pub fn within_reach(point: Vector) -> Vector { overhead + (point - overhead).limited_to(reach) }

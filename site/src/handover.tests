@@ -1,5 +1,7 @@
 import test_tabs { BrowserTab, becomes_true, css, wait }
-import ./gestures { aim_for, circle, coach, field, kept, open_page, press, stack, text_of }
+import ./gestures {
+  aim_for, circle, coach, field, kept, numbers_in, open_page, press, stack, text_of,
+}
 
 with test_tabs
 
@@ -77,4 +79,15 @@ test "a second finger doesn't take the swing, and a touch that's cut short hands
   expect coach(tab) == "Steady! Let go and Ines will take it."
   tab.cancel_touch()
   expect kept(tab).is_empty() and coach(tab) == "It's coasting. Take hold again to keep it going."
+}
+
+test "the sky has a ribbon to each side for each friend, at her note's height" {
+  tab = open_page()
+  expect tab.count(css(".ribbons path")) == 0
+  stack(tab, "Long tube", 4)
+  wait(4s)
+  expect tab.count(css(".ribbons path")) == 2
+  (left, right) =
+    (numbers_in(tab, ".ribbons.left path", "d"), numbers_in(tab, ".ribbons.right path", "d"))
+  expect left[1].is_near(-206.0, 1.0) and left[20] == -64.0 and right[20] == 64.0
 }

@@ -6,6 +6,7 @@ import ./control { Control, Grasp }
 import ./instrument { Instrument }
 import ./layout { Layout, layout_for }
 import ./mix { mix_of }
+import ./ribbons { Trail, ticks_per_sample }
 import ./vector { Vector }
 
 // A hidden tab gets no frames, so a longer gap than this isn't made up for.
@@ -14,6 +15,8 @@ const longest_frame_ms = 100.0
 pub var band = Band(:tube(:short))
 pub var control = Control.resting
 pub var outcome: Outcome? = none
+pub var trail = Trail()
+pub var ticks_since_sample = 0
 pub var layout = window_layout()
 
 pub live instrument = @band.player.whirl.instrument
@@ -38,6 +41,8 @@ task run {
 fn tick() {
   @control.tick(@instrument)
   @band.tick(@control.target())
+  @ticks_since_sample = (@ticks_since_sample + 1) % ticks_per_sample
+  if @ticks_since_sample == 0 { @trail.add(@mix) }
 }
 
 fn window_layout() -> Layout {

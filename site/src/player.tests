@@ -49,6 +49,13 @@ test "slow circles, a flick and a straight shake make no sound" {
   expect sung(edit player, held(each(circles(0.6, 10), flick, shake))) == [0]
 }
 
+test "a tube that she picks up as she lets go just hangs there" {
+  var player = Player(:tube(:long))
+  _ = sung(edit player, held(circles(3.0, 4)))
+  player.pick_up(:tube(:long))
+  expect sung(edit player, let_go(5)) == [0] and player.whirl.airspeed == 0
+}
+
 test "an even hand is steady within six seconds, and stays so" {
   pace = F64(each(10..30)) / 10.0
   var player = Player(:slat(:bull))

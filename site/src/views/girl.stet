@@ -21,7 +21,9 @@ pub view Girl(player: Player, voice: Voice?) {
   <path class="knit" d="M -72 96 Q 0 108 64 96 M -80 116 Q 0 128 71 116"/>
   <rect class="collar" x="-25" y="52" width="50" height="15" rx="7.5"/>
   <g transform="rotate({@lean.to_fixed(1)} 0 50)">
-    for ear in Ear.all { <EarShape ear={ear} heard={voice?.heard_by(ear) else Heard {}}/> }
+    for ear in Ear.all {
+      <EarShape ear={ear} heard={voice?.heard_by(ear) else Heard {}}/>
+    }
     <Hair/>
   </g>
   <g class="held" transform="translate({at(@hand)})">
@@ -47,7 +49,11 @@ view EarShape(ear: Ear, heard: Heard) {
 
   <g id="ear-{ear.name}" transform="scale({ear.side} 1) translate(42 4) scale({@size})">
     if heard.loudness > 0.0 {
-      <g class="waves" class.sharp={heard.pitch > 1.0} opacity={min(heard.loudness * 1.8, 1.0).round_to(2)}>
+      <g
+        class="waves"
+        class.sharp={heard.pitch > 1.0}
+        opacity={min(heard.loudness * 1.8, 1.0).round_to(2)}
+      >
         for wave in 0..3 { <path d={wave_at(32.0 + F64(wave) * @spacing)}/> }
       </g>
     }

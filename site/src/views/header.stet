@@ -22,8 +22,9 @@ pub view Header() {
     </div>
   </header>
   match speaker.status {
-    :untried | :held_back =>
-      <button class="notice {speaker.status.name}" on.click={speaker.wake()}>"Tap here for sound"</button>
+    :untried | :held_back => <button class="notice {speaker.status.name}" on.click={speaker.wake()}>
+      "Tap here for sound"
+    </button>
     :unavailable => <p class="notice" role="alert">"This browser can't make the sound here."</p>
     :playing => {}
   }

@@ -5,6 +5,7 @@ import ./friends { Friends }
 import ./girl { Girl }
 import ./ring { Ring }
 import ./scenery { Scenery }
+import ./sky { Sky }
 
 fn place_of(event: PointerEvent) -> Vector {
   play.layout.place_at(
@@ -28,6 +29,7 @@ pub view Stage() {
       on.pointerup={play.let_go(event.id)}
       on.pointercancel={play.drop(event.id)}
     >
+      <Sky trail={play.trail} ticks_since_sample={play.ticks_since_sample} layout={play.layout}/>
       <Friends/>
       <Ring player={play.band.player} is_held={play.control is not :resting}/>
       <Girl player={play.band.player} voice={play.mix.own()}/>
