@@ -9,13 +9,17 @@ pub table Ear | side: F64 | title: Str {
 
 const ear_distance = 62.0
 
+// The swing passes this far in front of her. A tip that went right through an ear would jump from
+// sharp to flat.
+const clearance = 84.0
+
 // This is about three times the real speed of sound. The real one would bend a fast tube by more
 // than a semitone, which would blur its notes together.
 const sound_speed = 100_000.0
 const fastest_tip = 10_000.0
 
 // A tip that's this far from an ear is half as loud as one that's touching it.
-const half_loudness_distance = 330.0
+const half_loudness_distance = 380.0
 
 // `pitch` multiplies the frequency, and `loudness` is from 0 to 1.
 pub data Heard { pitch: F64 = 1.0, loudness: F64 = 0.0 }
@@ -27,8 +31,8 @@ pub fn Ear.place(self) -> Vector { Vector { x: @side * ear_distance } }
 
 pub fn Ear.hears(self, tip: Vector, velocity: Vector) -> Heard {
   to_ear = @place() - tip
-  distance = to_ear.length()
-  closing_speed = velocity.dot(to_ear) / max(distance, 1.0)
+  distance = to_ear.length().hypot(clearance)
+  closing_speed = velocity.dot(to_ear) / distance
 
   // The head shades an ear from whatever is on its far side.
   exposure = 0.6 + 0.4 * @side * tip.x / (tip.length() + 20.0)

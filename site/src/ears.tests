@@ -1,8 +1,8 @@
 test "a tip that passes overhead is sharp in the ear that it's nearing, and flat in the other" {
+  // Each ear is 62 cm to the side and 104.4 cm away, so the tip closes on one at 11.88 m/s.
   (tip, velocity) = (Vector {}, Vector { x: 2000.0 })
-  expect Ear.right.hears(tip, velocity).pitch.is_near(100.0 / 98.0, 1e-9)
-  expect Ear.left.hears(tip, velocity).pitch.is_near(100.0 / 102.0, 1e-9)
-  expect Ear.right.hears(tip, velocity).cents().is_near(35.0, 0.1)
+  expect Ear.right.hears(tip, velocity).cents().is_near(20.7, 0.1)
+  expect Ear.left.hears(tip, velocity).cents().is_near(-20.4, 0.1)
 }
 
 test "a tip is sharp just when it's getting nearer" (x: i8, y: i8, across: i8, down: i8) {
@@ -22,6 +22,6 @@ test "a tip on the left is louder in the left ear" (x: u8, y: i8) {
   expect Ear.left.hears(tip, Vector {}).loudness > Ear.right.hears(tip, Vector {}).loudness
 }
 
-test "a tip that goes right through an ear is still a number" {
+test "a tip is in tune at the moment that it passes an ear" {
   expect Ear.left.hears(Ear.left.place(), Vector { x: 3000.0 }).pitch == 1.0
 }
