@@ -4,6 +4,9 @@
 
 :root {
   --night: #171233;
+  --popover: #1d1740;
+  --card: #1d1740;
+  --muted-foreground: #b9addb;
   --panel: #261f4b;
   --panel-lit: #372d66;
   --glass: rgb(38 31 75 / 0.72);
@@ -44,3 +47,21 @@ main {
   text-align: center;
 }
 .coach.ready { color: #b6ff9e }
+
+/* A star marks a tube or a note that the chord she's trying for still needs. */
+.needed::after {
+  content: "";
+  position: absolute;
+  top: 3px;
+  right: 5px;
+  width: 9px;
+  height: 9px;
+  background: var(--cream);
+  clip-path: polygon(50% 0, 62% 38%, 100% 50%, 62% 62%, 50% 100%, 38% 62%, 0 50%, 38% 38%);
+}
+
+.toasts { --toasts-inset: 9.5rem 1.5rem auto auto }
+
+dialog { width: min(31rem, 100vw - 1rem); border-radius: 18px }
+dialog h2 { font: 600 1.5rem var(--font-heading) }
+dialog footer button { border: 0; background: var(--panel-lit) }

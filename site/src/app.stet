@@ -1,9 +1,11 @@
 import widgets/shortcuts
+import widgets/toasts
 import ./audio/speaker
 import ./coach { advice }
 import ./commands { commands, perform }
 import ./play
 import ./views/gauge { Gauge }
+import ./views/goal { Goal }
 import ./views/header { Header }
 import ./views/rack { Rack }
 import ./views/stage { Stage }
@@ -23,7 +25,9 @@ view Page() {
   >
     <Stage/>
     <Header/>
+    <Goal/>
     <Dock/>
+    <toasts.ToastList/>
   </main>
 }
 

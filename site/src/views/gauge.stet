@@ -1,6 +1,7 @@
 // What the swing in her hand is doing: the note that a tube has reached, or how far a cord is
 // wound.
 import ../air { Airspeed }
+import ../book
 import ../instrument { Sound }
 import ../notes { notes_of }
 import ../slat { Cord }
@@ -39,7 +40,7 @@ view Ladder(tube: Tube, airspeed: Airspeed, sound: Sound?) {
     <ol class="ladder" aria-label="Notes">
       <li class="quiet" style.flex-grow={lowest_harmonic} aria-current={sound is none}>"silent"</li>
       for note in notes_of(tube) key note.harmonic {
-        <li aria-current={sound == Sound.note(note)}><span>{note.label()}</span></li>
+        <li class.needed={book.is_needed(note.letter())} aria-current={sound == Sound.note(note)}><span>{note.label()}</span></li>
       }
     </ol>
     <Needle percent={@percent}/>

@@ -1,5 +1,7 @@
 // The buttons that choose an instrument.
+import ../book
 import ../instrument { Instrument, instruments }
+import ../notes { notes_of }
 import ../play
 import ../slat { Cord }
 import ./swung { SlatShape, TubeShape, color_of }
@@ -9,6 +11,7 @@ pub view Rack() {
     for instrument in instruments key instrument.title() {
       <button
         class="plain"
+        class.needed={instrument is :tube(tube) and notes_of(tube).any(note => book.is_needed(note.letter()))}
         style.color={color_of(instrument)}
         aria-label={instrument.title()}
         aria-pressed={instrument == play.instrument}

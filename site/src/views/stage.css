@@ -3,3 +3,18 @@
 
 #field { cursor: grab; touch-action: none; will-change: transform }
 #field.holding { cursor: grabbing }
+
+#chord {
+  position: absolute;
+  top: 14px;
+  left: 50%;
+  translate: -50%;
+  margin: 0;
+  font: italic 2.4rem / 1.2 var(--font-heading);
+  white-space: nowrap;
+  text-shadow: 0 0 22px var(--sharp);
+  pointer-events: none;
+  animation: dawn 1.5s ease-in;
+}
+
+@keyframes dawn { from { opacity: 0 } }

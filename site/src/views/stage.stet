@@ -1,4 +1,5 @@
 // The picture that's played on.
+import ../book
 import ../play
 import ../vector { Vector }
 import ./friends { Friends }
@@ -34,5 +35,6 @@ pub view Stage() {
       <Ring player={play.band.player} is_held={play.control is not :resting}/>
       <Girl player={play.band.player} voice={play.mix.own()}/>
     </svg>
+    if book.sounding is some(chord) { <p id="chord" key={chord.name}>{chord.title}</p> }
   </div>
 }

@@ -1,0 +1,56 @@
+aside {
+  position: absolute;
+  top: 18px;
+  right: 24px;
+  display: grid;
+  justify-items: end;
+  gap: 8px;
+  pointer-events: none;
+}
+
+.open {
+  min-height: 38px;
+  border: 0;
+  border-radius: 19px;
+  background: var(--glass);
+  color: var(--cream);
+  pointer-events: auto;
+}
+.open:hover { background: var(--panel-lit) }
+.open b { color: var(--sharp) }
+
+#goal { margin: 0; font: 1.2rem / 1.2 var(--font-heading) }
+#goal small { color: var(--dim); font: inherit; font-style: italic }
+
+.letters { display: flex; gap: 5px; margin: 0; padding: 0; list-style: none }
+.letters li {
+  display: grid;
+  place-items: center;
+  width: 32px;
+  height: 32px;
+  margin: 0;
+  border: 1.5px dashed var(--dim);
+  border-radius: 50%;
+  background: var(--glass);
+  font-weight: 600;
+  transition: background 0.15s;
+}
+.letters .lit { border-color: transparent; background: var(--cream); color: var(--night) }
+.letters .stray { border-color: transparent; color: #ff9d9d }
+
+.pages { display: grid; grid-template-columns: repeat(auto-fill, minmax(9.5rem, 1fr)); gap: 6px }
+.page {
+  display: flex;
+  align-items: center;
+  justify-content: start;
+  gap: 10px;
+  padding: 8px 10px;
+  border-radius: 12px;
+  background: var(--panel);
+  text-align: start;
+  white-space: normal;
+}
+.page:hover, .page[aria-pressed="true"] { background: var(--panel-lit) }
+.page[aria-pressed="true"] { box-shadow: inset 0 0 0 2px var(--sharp) }
+.page small { display: block; color: var(--dim) }
+.found :global(svg) { color: #b6ff9e }
