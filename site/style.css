@@ -4,9 +4,6 @@
 
 :root {
   --night: #171233;
-  --popover: #1d1740;
-  --card: #1d1740;
-  --muted-foreground: #b9addb;
   --panel: #261f4b;
   --panel-lit: #372d66;
   --glass: rgb(38 31 75 / 0.72);
@@ -62,6 +59,31 @@ main {
 
 .toasts { --toasts-inset: 9.5rem 1.5rem auto auto }
 
+dialog, .toast { background: #1d1740; color: var(--cream) }
+dialog p { color: inherit }
 dialog { width: min(31rem, 100vw - 1rem); border-radius: 18px }
 dialog h2 { font: 600 1.5rem var(--font-heading) }
 dialog footer button { border: 0; background: var(--panel-lit) }
+
+dialog h2:focus { outline: none }
+dl.shortcuts { font-size: 0.85rem }
+
+@media (pointer: coarse) {
+  dl.shortcuts { display: none }
+}
+
+@media (max-width: 1000px), (max-height: 480px) {
+  .dock { grid-template-columns: minmax(0, 3fr) minmax(0, 4.4fr); gap: 8px 16px }
+}
+
+@media (max-width: 760px) and (orientation: portrait) {
+  .dock { grid-template-columns: minmax(0, 1fr); padding: 4px 10px 10px }
+
+  /* It always has room for two lines, so that the picture doesn't jump under a finger. */
+  .coach { display: grid; place-items: center; min-height: 2.6em; margin: 0; font-size: 1rem }
+}
+
+@media (max-height: 480px) {
+  .dock { gap: 4px 16px; padding: 2px 12px 6px }
+  .coach { margin: 0; font-size: 0.95rem }
+}

@@ -126,3 +126,29 @@ test "a touch screen asks for a tap, since a drag can't start the sound" {
   tab.tap("Tap here for sound")
   expect becomes_true(5s, () => not tab.is_visible("Tap here for sound"))
 }
+
+test "the help lists the keys, and they do nothing while it's open" {
+  tab = open_page()
+  tab.click("How to play")
+  expect tab.is_visible("Hand the swing to a friend")
+  tab.press("1")
+  tab.press("escape")
+  expect tab.count(css("dialog")) == 0 and text_of(tab, ".rack [aria-pressed=true]") == "Short"
+}
+
+test "the page fits a phone either way up, and the pointer still lands where it points" {
+  (width, height) = each((360, 700), (800, 380))
+  tab = open_page()
+  tab.resize(width, height)
+  expect not tab.overflows_horizontally(css("html"))
+  expect not tab.bounding_box(css("h1")).overlaps(tab.bounding_box(css("aside")))
+  for name in ["#ines", "#kofi", "#mei", "#otto"] {
+    box = tab.bounding_box(css(name))
+    expect box.x >= 0.0 and box.x + box.width <= F64(width)
+  }
+
+  tab.point_at(field, 70.0, -60.0)
+  tab.pointer_down()
+  wait(1s)
+  expect hand(tab)[0].is_near(70.0, 2.0) and hand(tab)[1].is_near(-60.0, 2.0)
+}

@@ -7,7 +7,7 @@ pub const bottom = 130.0
 // The tubes' lowest note is drawn in the sky at `sky_low`, and their highest at `sky_high`.
 pub table Layout | width: F64 | height: F64 | horizon: F64 | sky_low: F64 | sky_high: F64 {
   wide           | 960.0      | 540.0       | 10.0         | -105.0       | -365.0
-  tall           | 460.0      | 690.0       | -215.0       | -305.0       | -480.0
+  tall           | 460.0      | 690.0       | -258.0       | -345.0       | -490.0
 }
 
 pub fn layout_for(window_width: Int, window_height: Int) -> Layout {

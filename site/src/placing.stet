@@ -22,10 +22,10 @@ pub table feet_of(friend: Friend, layout: Layout) -> Spot {
   :kofi | :wide => spot(262.0, 60.0, 0.92)
   :mei  | :wide => spot(-392.0, 92.0, 1.08)
   :otto | :wide => spot(400.0, 92.0, 1.08)
-  :ines | :tall => spot(-66.0, -222.0, 0.74)
-  :kofi | :tall => spot(70.0, -226.0, 0.74)
-  :mei  | :tall => spot(-172.0, -128.0, 0.86)
-  :otto | :tall => spot(172.0, -132.0, 0.86)
+  :ines | :tall => spot(-78.0, -216.0, 0.74)
+  :kofi | :tall => spot(78.0, -218.0, 0.74)
+  :mei  | :tall => spot(-172.0, -108.0, 0.86)
+  :otto | :tall => spot(172.0, -112.0, 0.86)
 }
 
 // A friend's hand, measured from her feet in her own drawing. It leads the swing by a little.

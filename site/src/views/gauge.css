@@ -63,3 +63,9 @@
   font-size: 0.8rem;
   font-variant-numeric: tabular-nums;
 }
+
+@media (max-width: 760px), (max-height: 480px) {
+  .track { height: 32px; font-size: 0.8rem }
+  .readout { margin-top: 6px; font-size: 0.72rem }
+  .needed::after { top: -3px; right: 1px }
+}

@@ -14,3 +14,5 @@
 
 .waves { fill: none; stroke: #3f8fe8; stroke-width: 3; stroke-linecap: round }
 .waves.sharp { stroke: #f2622e }
+
+.grass { fill: var(--night) }

@@ -18,7 +18,8 @@ pub view Girl(player: Player, voice: Voice?) {
   <path class="sleeve stripes" d={arm(@hand)}/>
   <path class="neck" d="M -14 30 H 14 L 17 70 H -17 Z"/>
   <path class="jumper" d="M -84 134 Q -84 66 -22 60 H 22 Q 72 64 74 134 Z"/>
-  <path class="knit" d="M -72 96 Q 0 108 64 96 M -80 116 Q 0 128 71 116"/>
+  <path class="knit" d="M -66 88 Q 0 100 58 88 M -76 106 Q 0 118 68 106"/>
+  <path class="grass" d="M -170 138 Q 0 108 170 138 Z"/>
   <rect class="collar" x="-25" y="52" width="50" height="15" rx="7.5"/>
   <g transform="rotate({@lean.to_fixed(1)} 0 50)">
     for ear in Ear.all {

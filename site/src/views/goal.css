@@ -38,7 +38,7 @@ aside {
 .letters .lit { border-color: transparent; background: var(--cream); color: var(--night) }
 .letters .stray { border-color: transparent; color: #ff9d9d }
 
-.pages { display: grid; grid-template-columns: repeat(auto-fill, minmax(9.5rem, 1fr)); gap: 6px }
+.pages { display: grid; grid-template-columns: repeat(2, minmax(0, 1fr)); gap: 6px }
 .page {
   display: flex;
   align-items: center;
@@ -54,3 +54,12 @@ aside {
 .page[aria-pressed="true"] { box-shadow: inset 0 0 0 2px var(--sharp) }
 .page small { display: block; color: var(--dim) }
 .found :global(svg) { color: #b6ff9e }
+
+@media (max-width: 760px), (max-height: 480px) {
+  aside { top: 8px; right: 12px; gap: 4px }
+  .words { display: none }
+  #goal { font-size: 0.95rem }
+  .letters { flex-wrap: wrap; justify-content: end; gap: 3px; max-width: 40vw }
+  .page { gap: 6px; padding: 6px 8px; font-size: 0.85rem }
+  .letters li { width: 24px; height: 24px; font-size: 0.75rem }
+}

@@ -38,7 +38,7 @@ view Letters(chord: Chord) {
 view Book(on.close) {
   <dialog.Dialog aria-label="Your chord book" on.close={on.close()}>
     <h2>"Chord book"</h2>
-    <p class="muted">
+    <p>
       "Sound a chord's notes together, in any octave, and hold them for a moment. Choose one, and stars will mark the tubes and notes that it needs."
     </p>
     <div class="pages">
@@ -54,7 +54,9 @@ view Book(on.close) {
           }
         >
           <Icon name={if book.is_found(chord) { icons.circle_check } else { icons.circle_dashed }}/>
-          <span>{chord.title} <small>{chord.letters.map(letter => letter.label).join(" · ")}</small></span>
+          <span>
+            {chord.title} <small>{chord.letters.map(letter => letter.label).join(" · ")}</small>
+          </span>
         </button>
       }
     </div>

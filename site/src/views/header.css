@@ -37,3 +37,8 @@ h1 em { font-weight: 400; color: var(--sharp) }
 }
 
 @keyframes wait { from { visibility: hidden } }
+
+@media (max-width: 760px), (max-height: 480px) {
+  header { top: 12px; left: 12px }
+  h1 { font-size: 1.15rem }
+}

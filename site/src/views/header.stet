@@ -3,8 +3,11 @@ import icons { Icon }
 import ../audio/speaker
 import ../band { Friend }
 import ../play
+import ./help { Help }
 
 pub view Header() {
+  var is_help_open = false
+
   <header>
     <h1>"Whirling Tubes " <em>"& Roarers"</em></h1>
     <div class="tools">
@@ -16,11 +19,15 @@ pub view Header() {
       >
         <Icon name={if speaker.is_muted { icons.volume_x } else { icons.volume_2 }}/>
       </button>
+      <button aria-label="How to play" title="How to play" on.click={@is_help_open = true}>
+        <Icon name={icons.circle_question_mark}/>
+      </button>
       if Friend.all.any(friend => not play.band.is_free(friend)) {
         <button on.click={play.hush()}><Icon name={icons.hand}/>"Stop all"</button>
       }
     </div>
   </header>
+  if @is_help_open { <Help on.close={@is_help_open = false}/> }
   match speaker.status {
     :untried | :held_back => <button class="notice {speaker.status.name}" on.click={speaker.wake()}>
       "Tap here for sound"

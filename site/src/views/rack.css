@@ -16,3 +16,8 @@ button[aria-pressed="true"] { background: var(--panel-lit); box-shadow: inset 0 
 
 svg { width: 100%; height: 40px }
 span { color: var(--cream); font-size: 0.8rem }
+
+@media (max-width: 760px), (max-height: 480px) {
+  button { gap: 0; padding: 3px 2px }
+  svg { height: 28px }
+}

@@ -11,7 +11,9 @@ pub view Rack() {
     for instrument in instruments key instrument.title() {
       <button
         class="plain"
-        class.needed={instrument is :tube(tube) and notes_of(tube).any(note => book.is_needed(note.letter()))}
+        class.needed={
+          instrument is :tube(tube) and notes_of(tube).any(note => book.is_needed(note.letter()))
+        }
         style.color={color_of(instrument)}
         aria-label={instrument.title()}
         aria-pressed={instrument == play.instrument}

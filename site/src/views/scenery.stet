@@ -61,7 +61,7 @@ pub view Scenery(layout: Layout) {
 view Hills() {
   <path
     fill="#b75a78"
-    d="M -4000 -10 H -1000 Q -800 -70 -640 -30 T -380 -34 T -170 -4 T 120 2 T 330 -22 Q 440 -52 600 -26 T 1000 -10 H 4000 V 900 H -4000 Z"
+    d="M -4000 -10 H -1000 Q -800 -70 -640 -30 T -380 -34 T -170 -4 T 120 2 C 240 -14 300 -52 400 -48 S 520 -12 620 -22 S 850 -60 1000 -10 H 4000 V 900 H -4000 Z"
   />
   <path
     fill="#7d4076"

@@ -8,7 +8,7 @@ path {
 }
 
 /* A growl lies low, where the sky is too bright for its own color. */
-.growl { color: #5a2160; fill-opacity: 0.6; stroke-width: 14 }
+.growl { color: #5a2160; fill-opacity: 0.6 }
 
 @media (prefers-reduced-motion: reduce) {
   path { display: none }

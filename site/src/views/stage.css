@@ -18,3 +18,12 @@
 }
 
 @keyframes dawn { from { opacity: 0 } }
+
+/* A narrow window has no room for it between the title and the goal. */
+@media (max-width: 1000px) {
+  #chord { top: 96px; font-size: 1.7rem }
+}
+
+@media (max-height: 480px) {
+  #chord { top: 8px; font-size: 1.3rem }
+}

@@ -28,6 +28,7 @@ pub view Stage() {
       on.pointerdown={if event.button == 0 { play.grab(event.id, place_of(event)) }}
       on.pointermove={play.drag(event.id, place_of(event))}
       on.pointerup={play.let_go(event.id)}
+      on.contextmenu={event.prevent_default()}
       on.pointercancel={play.drop(event.id)}
     >
       <Sky trail={play.trail} ticks_since_sample={play.ticks_since_sample} layout={play.layout}/>

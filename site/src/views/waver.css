@@ -20,3 +20,8 @@ i.sharp { background: var(--sharp) }
 p { grid-column: 2; display: flex; justify-content: space-between; margin: 10px 0 0 }
 p span:first-child { color: var(--flat) }
 p span:last-child { color: var(--sharp) }
+
+/* The waves at her ears show the same thing, so this gives way when there's little room. */
+@media (max-width: 1000px), (max-height: 480px) {
+  .waver { display: none }
+}
