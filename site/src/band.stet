@@ -37,10 +37,13 @@ pub fn Band.is_free(self, friend: Friend) -> Bool { @kept_by(friend) is none }
 // Who would take the next swing.
 pub fn Band.next_free(self) -> Friend? { Friend.all.first_where(friend => @is_free(friend)) }
 
+pub fn Band.can_hand_over(self) -> Bool { @player.streak.is_steady() and @next_free() is not none }
+
 // Gives the player's swing to a friend, and returns who took it.
 pub fn Band.hand_over(edit self) -> Friend {
   claim succeeds
     == (old @player.streak.turns.size >= 3 and (any friend: Friend { old @is_free(friend) }))
+  claim succeeds == old @can_hand_over()
   claim if fails { identical(self, old self) }
 
   // The friend had nothing to lose, and goes on with the very sound that the player was making.

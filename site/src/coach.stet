@@ -8,8 +8,7 @@ pub type Outcome = taken(Friend, Sound) | refused(Refusal)
 
 pub fn advice(band: Band, control: Control, outcome: Outcome?) -> Text {
   // A chance to hand over is more urgent than news of the last try.
-  can_hand_over = band.player.streak.is_steady() and band.next_free() is not none
-  if outcome is some(latest) and not can_hand_over { return report(latest) }
+  if outcome is some(latest) and not band.can_hand_over() { return report(latest) }
   sound = band.player.whirl.sound()
   if control is :resting {
     return if sound is not none {
@@ -23,7 +22,7 @@ pub fn advice(band: Band, control: Control, outcome: Outcome?) -> Text {
 
   heard = sound else return "Keep circling. It takes some speed to make a sound."
   friend = band.next_free() else return "Everyone is swinging, so this one is yours to keep."
-  if can_hand_over {
+  if band.can_hand_over() {
     "Steady! {if control is :keys(_) { "Press H" } else { "Let go" }} and {friend.title} will take it."
   } else if heard is :note(_) {
     "Faster is higher. Hold one note for three steady turns."

@@ -40,9 +40,11 @@ test "a fifth swing is refused until a friend is stopped, and then it's hers" {
   stack(tab, "Short tube", 2)
   expect coach(tab) == "Nobody has a free hand. Tap a friend to stop one."
   expect kept(tab) == ["A4", "D4", "growl", "C6"]
+  expect turns(tab) == 3 and tab.count(css(".ring.ready")) == 0
 
   tab.press_in("Stop Kofi's D4", "enter")
   expect coach(tab) == "Steady! Press H and Kofi will take it."
+  expect tab.count(css(".ring.ready")) == 1
   tab.press("h")
   expect kept(tab) == ["A4", "C4", "growl", "C6"]
 

@@ -23,7 +23,7 @@ pub live instrument = @band.player.whirl.instrument
 pub live mix = mix_of(@band, @layout)
 
 // Whether letting go now would hand the swing over.
-pub live is_ready = @control is not :resting and @band.player.streak.is_steady()
+pub live is_ready = @control is not :resting and @band.can_hand_over()
 
 task run {
   var last_frame = await Window.next_frame(), ticks_due = 0.0

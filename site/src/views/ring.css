@@ -2,7 +2,7 @@
 .track { stroke-width: 6; opacity: 0.18 }
 .turn { stroke-width: 6; opacity: 0.55 }
 .turn.counted { opacity: 1 }
-.steady .turn { stroke: #b6ff9e; stroke-width: 9 }
+.ready .turn { stroke: #b6ff9e; stroke-width: 9 }
 
 .guide { stroke-width: 3; stroke-dasharray: 0 3; opacity: 0.8 }
 .ghost-pointer { fill: var(--cream) }

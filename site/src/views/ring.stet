@@ -15,12 +15,12 @@ fn filled(streak: Streak, turn: Int) -> F64 {
   if turn == streak.turns.size { 0.9 * streak.turn_fraction() } else { 0.0 }
 }
 
-pub view Ring(player: Player, is_held: Bool) {
+pub view Ring(player: Player, is_held: Bool, is_ready: Bool) {
   live streak = player.streak
 
   <g
     class="ring"
-    class.steady={is_held and @streak.is_steady()}
+    class.ready={is_ready}
     transform="translate({at(overhead)})"
     role="img"
     aria-label="{@streak.turns.size} of {turns_needed} steady turns"
