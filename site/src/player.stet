@@ -24,6 +24,9 @@ pub fn Player.pick_up(edit self, instrument: Instrument) {
 
 // `target` is where she wants her hand, if she's swinging.
 pub fn Player.tick(edit self, target: Vector?) {
+  // She's credited with no more of a turn than the instrument has just made.
+  claim @streak.swept <= old @streak.swept + @whirl.step().abs()
+
   @hand.tick(target)
   @whirl.drive(@hand)
   @streak.tick(@whirl.sound(), @whirl.step())

@@ -56,6 +56,23 @@ test "a tube that she picks up as she lets go just hangs there" {
   expect sung(edit player, let_go(5)) == [0] and player.whirl.airspeed == 0
 }
 
+test "three counted turns are three whole turns of the instrument as it's drawn" {
+  var player = Player(:tube(:middle)), radians = 0.0
+  for place in circles(1.3, 9) {
+    before = player.whirl.angle
+    player.tick(place)
+    radians = if player.streak.swept == 0 {
+      0.0
+    } else {
+      radians + (player.whirl.angle - before).floor_mod(tau)
+    }
+
+    if player.streak.is_steady() { break }
+  }
+
+  expect player.streak.is_steady() and (radians / tau).is_near(3.0, 0.01)
+}
+
 test "an even hand is steady within six seconds, and stays so" {
   pace = F64(each(10..30)) / 10.0
   var player = Player(:slat(:bull))

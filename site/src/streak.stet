@@ -62,6 +62,12 @@ pub fn Streak.tick(edit self, sound: Sound?, step: Step) {
   claim if is_on_course and not ends_turn { @ticks == old @ticks + 1 }
   claim @turns.size <= old @turns.size + (if ends_turn { 1 } else { 0 })
 
+  // The turns before it are the latest of those that were already counted, with none skipped.
+  claim every back in 1..=@turns.size - (if ends_turn { 1 } else { 0 }) {
+    @turns[@turns.size - (if ends_turn { 1 } else { 0 }) - back]
+      == (old @turns)[old @turns.size - back]
+  }
+
   course = course_of(sound, step)
   if course is none or course != @course {
     self = Streak { course }

@@ -33,7 +33,11 @@ pub view Stage() {
     >
       <Sky trail={play.trail} ticks_since_sample={play.ticks_since_sample} layout={play.layout}/>
       <Friends/>
-      <Ring player={play.band.player} is_held={play.control is not :resting} is_ready={play.is_ready}/>
+      <Ring
+        player={play.band.player}
+        is_held={play.control is not :resting}
+        is_ready={play.is_ready}
+      />
       <Girl player={play.band.player} voice={play.mix.own()}/>
     </svg>
     if book.sounding is some(chord) { <p id="chord" key={chord.name}>{chord.title}</p> }
