@@ -1,5 +1,6 @@
 import widgets/shortcuts
 import widgets/toasts
+import widgets/tooltips
 import ./audio/speaker
 import ./coach { advice }
 import ./commands { commands, perform }
@@ -28,6 +29,7 @@ view Page() {
     <Goal/>
     <Dock/>
     <toasts.ToastList/>
+    <tooltips.Tooltips/>
   </main>
 }
 

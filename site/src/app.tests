@@ -1,4 +1,4 @@
-import test_tabs { BrowserTab, becomes_true, css, open_blank_tab, wait }
+import test_tabs { BrowserTab, becomes_true, css, open_blank_tab, role, wait }
 import ./gestures { aim_for, circle, field, numbers_in, open_page, press, text_of }
 import ./vector { Vector }
 
@@ -151,4 +151,11 @@ test "the page fits a phone either way up, and the pointer still lands where it 
   tab.pointer_down()
   wait(1s)
   expect hand(tab)[0].is_near(70.0, 2.0) and hand(tab)[1].is_near(-60.0, 2.0)
+}
+
+test "a tube's tooltip lists its notes" {
+  tab = open_page()
+  tab.hover("Middle tube")
+  wait(1s)
+  expect tab.has_text(role(:tooltip), "G3 D4 G4 B4 D5 F5 G5")
 }

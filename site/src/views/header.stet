@@ -13,17 +13,17 @@ pub view Header() {
     <div class="tools">
       <button
         aria-label="Mute"
-        title="Mute"
+        data-tip="Mute"
         aria-pressed={speaker.is_muted}
         on.click={speaker.toggle_mute()}
       >
         <Icon name={if speaker.is_muted { icons.volume_x } else { icons.volume_2 }}/>
       </button>
-      <button aria-label="How to play" title="How to play" on.click={@is_help_open = true}>
+      <button aria-label="How to play" data-tip="How to play" on.click={@is_help_open = true}>
         <Icon name={icons.circle_question_mark}/>
       </button>
       if Friend.all.any(friend => not play.band.is_free(friend)) {
-        <button on.click={play.hush()}><Icon name={icons.hand}/>"Stop all"</button>
+        <button data-tip="Stop all the friends" data-tip-keys="X" on.click={play.hush()}><Icon name={icons.hand}/>"Stop all"</button>
       }
     </div>
   </header>

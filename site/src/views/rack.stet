@@ -8,7 +8,7 @@ import ./swung { SlatShape, TubeShape, color_of }
 
 pub view Rack() {
   <div class="rack" role="group" aria-label="Instruments">
-    for instrument in instruments key instrument.title() {
+    for i, instrument in instruments key instrument.title() {
       <button
         class="plain"
         class.needed={
@@ -16,6 +16,8 @@ pub view Rack() {
         }
         style.color={color_of(instrument)}
         aria-label={instrument.title()}
+        data-tip={tip_for(instrument)}
+        data-tip-keys="{i + 1}"
         aria-pressed={instrument == play.instrument}
         on.click={play.pick_up(instrument)}
       >
@@ -24,6 +26,14 @@ pub view Rack() {
       </button>
     }
   </div>
+}
+
+fn tip_for(instrument: Instrument) -> Text {
+  match instrument {
+    :tube(tube) => notes_of(tube).map(note => note.label()).join(" ")
+    :slat(:bull) => "A deep growl"
+    :slat(:hornet) => "A high buzz"
+  }
 }
 
 view Thumbnail(instrument: Instrument) {
