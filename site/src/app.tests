@@ -159,3 +159,8 @@ test "a tube's tooltip lists its notes" {
   wait(1s)
   expect tab.has_text(role(:tooltip), "G3 D4 G4 B4 D5 F5 G5")
 }
+
+test "clicks and keys at random break nothing" {
+  set_time_limit(120s)
+  open_page().run_random_steps(40)
+}

@@ -9,6 +9,9 @@ import ./synth { Synth }
 const echo_seconds = 1.6
 const echo_volume = 0.32
 
+// One voice alone needs this to be heard well, and the limiter holds back a full band.
+const boost = 1.6
+
 // A browser holds sound back until a click or a key press. The start of a touch isn't enough.
 pub type Status = untried | held_back | playing | unavailable
 
@@ -43,7 +46,8 @@ fn status_of(context: AudioContext) -> Status {
 action resume(context: AudioContext) {
   restart if running
 
-  await context.resume() catch _ { @status = :unavailable }
+  // A phone may refuse during a call, so the next tap tries again.
+  await context.resume() catch _ { @status = :held_back }
 }
 
 task feed {
@@ -76,8 +80,10 @@ fn connect(synth: AudioNode, context: AudioContext) {
   limiter = DynamicsCompressorNode(context, threshold: -6, knee: 6, ratio: 12)
   hills = ConvolverNode(context, buffer: echo_of_hills(context.sample_rate))
   echo = GainNode(context, gain: echo_volume)
-  synth.connect(limiter)
-  synth.connect(hills)
+  direct = GainNode(context, gain: boost)
+  synth.connect(direct)
+  direct.connect(limiter)
+  direct.connect(hills)
   hills.connect(echo)
   echo.connect(limiter)
   limiter.connect(context.destination)

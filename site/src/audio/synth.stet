@@ -3,7 +3,7 @@ import ../ears { Heard }
 import ../mix { Mix, Voice, voice_count }
 import ./waves { Noise, growl, whistle }
 
-// Five voices at their loudest still fit between -1 and 1.
+// This leaves room for all five voices at once.
 const volume = 0.25
 
 // A new note takes over from the last in this time. It never slides from one to the other.
