@@ -35,6 +35,10 @@ main {
   max-width: 1280px;
   margin: 0 auto;
   padding: 10px 24px 16px;
+
+  /* This covers the seam where the picture ends between two pixels. */
+  position: relative;
+  box-shadow: 0 -1px 0 var(--night);
 }
 
 .coach {

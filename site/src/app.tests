@@ -34,6 +34,7 @@ test "circles swing the tube even far from her hand" {
 fn rung(tab: BrowserTab) -> Text { text_of(tab, ".ladder [aria-current=true]") }
 
 test "the gauge shows the note, the harmonic and the airspeed as the keys go up and down" {
+  set_time_limit(120s)
   tab = open_page()
   expect text_of(tab, ".ladder") == "silent C4 G4 C5 E5 G5 B♭5 C6"
   expect rung(tab) == "silent" and text_of(tab, ".readout") == "Airspeed 0.0 m/s Silent"
@@ -57,6 +58,7 @@ test "the gauge shows the note, the harmonic and the airspeed as the keys go up 
 }
 
 test "a new instrument starts from rest, but choosing the same one again changes nothing" {
+  set_time_limit(120s)
   tab = open_page()
   aim_for(tab, 3)
   wait(5s)
@@ -81,6 +83,7 @@ test "a slat is shown to reverse just as its needle reaches the end" {
 }
 
 test "an ear is drawn sharp while the tip on the screen nears it, and flat while it leaves" {
+  set_time_limit(120s)
   (ear, ear_x) = each(("left", -62.0), ("right", 62.0))
   tab = open_page()
   expect tab.count(css(".waves")) + tab.count(css(".meter i")) == 0

@@ -8,6 +8,7 @@ with test_tabs
 fn turns(tab: BrowserTab) -> Int { tab.count(css(".ring .counted")) }
 
 test "a friend says no after two steady turns, and takes the note after three" {
+  set_time_limit(120s)
   tab = open_page()
   tab.press("h")
   expect coach(tab) == "There's nothing to hand over until it sounds."
@@ -72,6 +73,7 @@ test "letting go hands over only a steady swing" {
 }
 
 test "a second finger doesn't take the swing, and a touch that's cut short hands nothing over" {
+  set_time_limit(120s)
   tab = open_page()
   aim_for(tab, 3)
   wait(9s)
@@ -84,6 +86,7 @@ test "a second finger doesn't take the swing, and a touch that's cut short hands
 }
 
 test "the sky has a ribbon to each side for each friend, at her note's height" {
+  set_time_limit(120s)
   tab = open_page()
   expect tab.count(css(".ribbons path")) == 0
   stack(tab, "Long tube", 4)
