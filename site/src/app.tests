@@ -106,6 +106,22 @@ test "an ear is drawn sharp while the tip on the screen nears it, and flat while
   expect sharp_marks.has(0) and sharp_marks.has(2)
 }
 
+test "each ear is drawn on its own side, and its bead is to the right when it's sharp" {
+  set_time_limit(120s)
+  tab = open_page()
+  expect tab.bounding_box(css("#ear-left")).x < tab.bounding_box(css("#ear-right")).x
+  aim_for(tab, 3)
+  wait(4s)
+  for _ in 0..8 {
+    wait(100ms)
+    (meter, bead) = (tab.bounding_box(css(".meter.left")), tab.bounding_box(css(".meter.left i")))
+    offset = bead.x + bead.width / 2.0 - (meter.x + meter.width / 2.0)
+    if offset.abs() > 1.0 {
+      expect (offset > 0.0) == (tab.count(css(".meter.left .sharp")) == 1)
+    }
+  }
+}
+
 // Where the short tube's tip is drawn.
 fn tip(tab: BrowserTab) -> Vector {
   angle = numbers_in(tab, ".held .swung", "transform")[0].to_radians()

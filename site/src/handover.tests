@@ -96,3 +96,17 @@ test "the sky has a ribbon to each side for each friend, at her note's height" {
     (numbers_in(tab, ".ribbons.left path", "d"), numbers_in(tab, ".ribbons.right path", "d"))
   expect left[1].is_near(-206.0, 1.0) and left[20] == -64.0 and right[20] == 64.0
 }
+
+test "a swing flies from her hand to the hand of the friend who takes it" {
+  set_time_limit(120s)
+  tab = open_page()
+  stack(tab, "Short tube", 3)
+  stack(tab, "Short tube", 3)
+  thrown = numbers_in(tab, "#part-kofi", "transform")
+  expect thrown[0].abs() < 50.0 and thrown[1].is_near(-138.0, 50.0) and thrown[2] == 1.0
+
+  // Kofi stands at 262, 60 at a scale of 0.92, and his hand circles a point 20 across and 112 up.
+  wait(1s)
+  caught = numbers_in(tab, "#part-kofi", "transform")
+  expect caught[0].is_near(280.4, 6.0) and caught[1].is_near(-43.0, 6.0) and caught[2] == 0.368
+}

@@ -10,7 +10,11 @@ pub view Friends() {
   for friend in Friend.all { <Standing friend={friend}/> }
   for friend in Friend.all {
     part = play.band.part_of(friend) else continue
-    <g class="part" transform={placement(held_end(part, feet_of(friend, play.layout)))}>
+    <g
+      id="part-{friend.name}"
+      class="part"
+      transform={placement(held_end(part, feet_of(friend, play.layout)))}
+    >
       <Swung whirl={part.whirl}/>
     </g>
   }

@@ -23,7 +23,9 @@ pub view Header() {
         <Icon name={icons.circle_question_mark}/>
       </button>
       if Friend.all.any(friend => not play.band.is_free(friend)) {
-        <button data-tip="Stop all the friends" data-tip-keys="X" on.click={play.hush()}><Icon name={icons.hand}/>"Stop all"</button>
+        <button data-tip="Stop all the friends" data-tip-keys="X" on.click={play.hush()}>
+          <Icon name={icons.hand}/>"Stop all"
+        </button>
       }
     </div>
   </header>
