@@ -47,8 +47,8 @@ That the count goes by the angle that's drawn, and that it misses no steady turn
 for a tip that's closing at 1 cm/s or more, and lowers it for one that's leaving as fast. Working
 out that speed from the picture, and the loudness in each ear, are only tested.
 
-**Momentum has to be built.** This is only tested: a flick, a straight shake and slow circles make
-no sound, and a second of the wildest stirring reaches no more than the lowest note.
+**Momentum has to be built.** This is only tested, with the short tube: a flick, a straight shake
+and slow circles make no sound, and a second of wild stirring reaches no more than the lowest note.
 
 No claim covers what's drawn, the chord book, or the handling of the pointer and the keys. Page
 tests play those and read back the gauges, tags and ribbons. test/speakers.mjs listens to the built
