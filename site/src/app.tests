@@ -82,6 +82,16 @@ test "a slat is shown to reverse just as its needle reaches the end" {
   expect needle.contains("left: 100%") or needle.contains("left: 99.")
 }
 
+test "choosing the slat that she's already swinging leaves its cord wound" {
+  tab = open_page()
+  tab.press("4")
+  aim_for(tab, 4)
+  expect becomes_true(9s, () => text_of(tab, "#spin") == "← spinning")
+  needle = tab.attribute(css(".needle"), "style")
+  tab.press("4")
+  expect text_of(tab, "#spin") == "← spinning" and tab.attribute(css(".needle"), "style") == needle
+}
+
 test "an ear is drawn sharp while the tip on the screen nears it, and flat while it leaves" {
   set_time_limit(120s)
   (ear, ear_x) = each(("left", -62.0), ("right", 62.0))

@@ -26,6 +26,8 @@ pub fn Band.new(instrument: Instrument) -> Band {
 
 pub fn Band.part_of(self, friend: Friend) -> read Part? { @parts[Int(friend)] }
 
+pub spec fn Band.whirl_of(self, friend: Friend) -> Whirl? { @parts[Int(friend)]?.whirl }
+
 // The sound that a friend is keeping up. One who is winding down isn't keeping up any.
 pub fn Band.kept_by(self, friend: Friend) -> Sound? {
   part = try @parts[Int(friend)]
@@ -53,6 +55,16 @@ pub fn Band.hand_over(edit self) -> Friend {
     every other: Friend { other == result or @kept_by(other) == old @kept_by(other) }
   }
 
+  // She takes the swing just as it is, cord and all, and no other friend's swing is touched.
+  claim if succeeds {
+    every friend: Friend {
+      identical(
+        @whirl_of(friend),
+        if friend == result { some(old @player.whirl) } else { old @whirl_of(friend) },
+      )
+    }
+  }
+
   // The same three turns can't be spent twice.
   claim if succeeds {
     @player.streak.turns.is_empty() and @player.whirl.sound() is none
@@ -71,11 +83,16 @@ pub fn Band.stop(edit self, friend: Friend) {
     @kept_by(other) == if other == friend { none } else { old @kept_by(other) }
   }
 
+  // Only time slows a swing down.
+  claim every other: Friend { identical(@whirl_of(other), old @whirl_of(other)) }
+  claim identical(@player, old @player)
+
   if edit @parts[Int(friend)] is some(part) { part.is_stopping = true }
 }
 
 pub fn Band.pick_up(edit self, instrument: Instrument) {
   claim every friend: Friend { @kept_by(friend) == old @kept_by(friend) }
+  claim identical(@parts, old @parts)
 
   @player.pick_up(instrument)
 }
@@ -83,6 +100,14 @@ pub fn Band.pick_up(edit self, instrument: Instrument) {
 pub fn Band.tick(edit self, target: Vector?) {
   // Time alone never makes a friend start, stop or change her note.
   claim every friend: Friend { @kept_by(friend) == old @kept_by(friend) }
+
+  // Every swing that's still in someone's hand has kept to the slat's rule.
+  claim @player.whirl.follows(old @player.whirl)
+  claim every friend: Friend {
+    if @whirl_of(friend) is some(whirl) {
+      old @whirl_of(friend) is some(was) and whirl.follows(was)
+    }
+  }
 
   @player.tick(target)
   for edit part in @parts { tick_part(edit part) }

@@ -24,6 +24,8 @@ pub fn Player.pick_up(edit self, instrument: Instrument) {
 
 // `target` is where she wants her hand, if she's swinging.
 pub fn Player.tick(edit self, target: Vector?) {
+  claim @whirl.follows(old @whirl)
+
   // She's credited with no more of a turn than the instrument has just made.
   claim @streak.swept <= old @streak.swept + @whirl.step().abs()
 

@@ -1,6 +1,7 @@
 import math { tau }
 import ./air { ticks_per_second }
 import ./hand { overhead, reach }
+import ./slat { Cord, Slat }
 import ./stirring { circles }
 
 fn harmonic(player: Player) -> Int {
@@ -54,6 +55,34 @@ test "a tube that she picks up as she lets go just hangs there" {
   _ = sung(edit player, held(circles(3.0, 4)))
   player.pick_up(:tube(:long))
   expect sung(edit player, let_go(5)) == [0] and player.whirl.airspeed == 0
+}
+
+fn cord_of(player: Player) -> Cord { player.whirl.cord else panic("she's swinging a slat") }
+
+test "a slat that's left hanging stays half wound, and goes on the same way when it's swung again" {
+  var player = Player(:slat(each(Slat.all)))
+
+  // She swings it until it has reversed once, and lets it run down.
+  for place in circles(1.0, 20) {
+    if cord_of(player).way == :backward { break }
+    player.tick(place)
+  }
+
+  while player.whirl.sound() is not none { player.tick(overhead) }
+
+  // It sways for over a minute before the air is quite still.
+  _ = sung(edit player, let_go(120))
+  left = cord_of(player)
+  expect left.way == :backward and left.spin == 0 and 0.0 < left.winding().abs() < 1.0
+
+  _ = sung(edit player, let_go(60))
+  expect cord_of(player) == left
+  for place in circles(1.0, 20) {
+    if cord_of(player).way == :forward { break }
+    player.tick(place)
+  }
+
+  expect cord_of(player).way == :forward and cord_of(player).winding() == -1.0
 }
 
 test "three counted turns are three whole turns of the instrument as it's drawn" {

@@ -40,21 +40,29 @@ pub fn Cord.new(slat: Slat) -> Cord {
 // How much further the cord can wind in the way that the slat is spinning.
 fn Cord.slack(self) -> Int { @slat.full_twist - @way.sign * @twist }
 
+// The slat's rule, which is all that one tick at this airspeed may do to a cord. Whatever holds a
+// cord claims it too, so that none of them can swap the cord, skip a tick or add one.
+pub spec fn is_one_tick(before: Cord, after: Cord, airspeed: Airspeed) -> Bool {
+  reverses = after.way != before.way
+  wound = (after.twist - before.twist) * after.way.sign
+
+  after.slat == before.slat
+    // The slat reverses when its own spin has wound the cord right up, and at no other time.
+    and reverses == (before.twist == before.way.sign * before.slat.full_twist)
+    // It comes to a stop to reverse, and the twist only ever follows the spin.
+    and (if reverses { after.spin == 0 and wound == 0 })
+    and 0 <= wound <= after.spin / ticks_per_second
+    // Only the air speeds it up, so one that has stopped in still air stays as it was left.
+    and after.spin <= max(before.spin, airspeed * before.slat.spin_rate)
+    // A slat that's swung hard enough to growl never sticks short of the limit.
+    and (if airspeed >= growl_threshold and not reverses { wound > 0 or after.spin > before.spin })
+}
+
 pub fn Cord.tick(edit self, airspeed: Airspeed) {
-  // The slat reverses when its own spin has wound the cord right up, and at no other time.
-  claim (@way != old @way) == (old @twist == old @way.sign * old @slat.full_twist)
+  claim is_one_tick(old self, self, airspeed)
 
-  // It comes to a stop to reverse, and the twist only ever follows the spin.
-  claim if @way != old @way { @spin == 0 and @twist == old @twist }
-  claim (@twist - old @twist) * @way.sign >= 0
-  claim (@twist - old @twist).abs() <= @spin / ticks_per_second
-
-  // A slat that's swung hard enough to growl never sticks short of the limit.
-  claim if airspeed >= growl_threshold and @way == old @way {
-    @twist != old @twist or @spin > old @spin
-  }
-
-  claim @slat == old @slat
+  // A cord never unwinds by itself.
+  claim if airspeed == 0 and old @spin == 0 { @twist == old @twist and @spin == 0 }
 
   slack = @slack()
   if slack == 0 {

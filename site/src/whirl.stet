@@ -3,7 +3,7 @@ import math { tau }
 import ./air { Airspeed, tick_seconds, top_airspeed }
 import ./hand { Hand }
 import ./instrument { Instrument, Sound }
-import ./slat { Cord }
+import ./slat { Cord, is_one_tick }
 import ./streak { Step, full_turn }
 import ./vector { Vector, heading }
 
@@ -33,9 +33,23 @@ pub type Whirl {
   // This is the airspeed before it's rounded.
   flow: F64 = 0.0,
 }
+  // A slat always has its own cord, and a tube has none.
+  claim match @instrument {
+    :slat(slat) => @cord is some(cord) and cord.slat == slat
+    :tube(_) => @cord is none
+  }
+  // Whoever is swinging it, and however slowly, the slat's rule holds.
+  claim every method { @follows(old self) }
+
+// Whether this is the same instrument one tick later, with any cord wound by the slat's rule.
+pub spec fn Whirl.follows(self, before: Whirl) -> Bool {
+  @instrument == before.instrument
+    and if before.cord is some(was) { @cord is some(cord) and is_one_tick(was, cord, @airspeed) }
+}
 
 pub fn Whirl.new(instrument: Instrument) -> Whirl {
   claim result.instrument == instrument and result.airspeed == 0
+  claim if result.cord is some(cord) { cord.twist == 0 and cord.spin == 0 }
 
   Whirl { instrument, cord: if instrument is :slat(slat) { Cord(slat) } else { none } }
 }
