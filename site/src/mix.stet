@@ -20,7 +20,28 @@ pub fn Voice.heard_by(self, ear: Ear) -> Heard {
 
 pub fn Mix.own(self) -> Voice? { @voices[0] }
 
+// Whether a voice is just what the rules say that this swing is sounding, and can be heard. An
+// empty hand or a silent swing has no voice.
+spec fn is_voice_of(voice: Voice?, swing: Whirl?) -> Bool {
+  whirl = swing else return voice is none
+  heard = voice else return whirl.sound() is none
+  whirl.sound() == heard.sound and match heard.sound {
+    :note(note) =>
+      heard.hertz == F64(note.harmonic * note.tube.hertz) and 0.5 <= heard.strength <= 1.0
+    :growl(_) => whirl.cord is some(cord)
+      and heard.hertz == cord.hertz()
+      and 0.0 <= heard.strength <= 1.0
+      and (heard.strength > 0.0) == (cord.spin > 0)
+  }
+}
+
 pub fn mix_of(band: Band, layout: Layout) -> Mix {
+  // Each of the five voices is that of its own swing.
+  claim is_voice_of(result.own(), band.player.whirl)
+  claim every friend: Friend {
+    is_voice_of(result.voices[1 + Int(friend)], band.whirl_of(friend))
+  }
+
   var mix = Mix {}
   hand = band.player.hand
   mix.voices[0] =
@@ -35,12 +56,7 @@ pub fn mix_of(band: Band, layout: Layout) -> Mix {
 }
 
 fn voice_of(whirl: Whirl, held: Spot, hand_velocity: Vector) -> Voice? {
-  // The speakers are asked for just what the rules say is sounding.
-  claim (result is none) == (whirl.sound() is none)
-  claim if result is some(voice) { whirl.sound() == voice.sound }
-  claim if result is some(voice) and voice.sound is :note(note) {
-    voice.hertz == F64(note.harmonic * note.tube.hertz)
-  }
+  claim is_voice_of(result, whirl)
 
   sound = try whirl.sound()
   (hertz, strength) = match sound {
@@ -63,5 +79,12 @@ fn voice_of(whirl: Whirl, held: Spot, hand_velocity: Vector) -> Voice? {
 // A growl swells with the spin, so it dies away at each reversal.
 fn growl_of(whirl: Whirl) -> (F64, F64) {
   hertz = whirl.cord?.hertz() else 0.0
-  (hertz, hertz / (hertz + 22.0))
+  (hertz, swell(hertz))
+}
+
+fn swell(hertz: F64) -> F64 {
+  claim if hertz == 0.0 { result == 0.0 }
+  claim if 0.001 <= hertz <= 1001.0 { 0.0 < result <= 1.0 }
+
+  hertz / (hertz + 22.0)
 }

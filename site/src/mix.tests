@@ -1,4 +1,4 @@
-import ./band { stack, stir }
+import ./band { rest, stack, stir }
 import ./stirring { circles }
 
 test "nothing is heard until something is swung" {
@@ -22,11 +22,31 @@ test "her own note wavers both ways in each turn, and wheels from one ear to the
   expect voices.any(voice => voice.right.loudness > 2.0 * voice.left.loudness)
 }
 
+test "a full band has five voices in order, and a friend who's stopped runs down to nothing" {
+  var band = Band(:tube(:short))
+  stack(edit band, :tube(:long), 1.6)
+  stack(edit band, :slat(:bull), 1.5)
+  stack(edit band, :tube(:middle), 1.3)
+  stack(edit band, :tube(:short), 2.2)
+  stir(edit band, 1.0, 9)
+  voices = mix_of(band, :wide).voices.filter_map(voice => voice)
+  expect voices.map(voice => voice.sound.label()) == ["C4", "F4", "growl", "D4", "E5"]
+  expect [0, 1, 3, 4].map(i => voices[i].hertz) == [264.0, 352.0, 297.0, 660.0]
+
+  band.stop(:otto)
+  expect mix_of(band, :wide).voices[4]?.hertz == 660.0
+  rest(edit band, 5)
+  expect mix_of(band, :wide).voices.map(voice => voice is none) == [true, false, false, false, true]
+}
+
 test "each friend is heard on the side where she stands" {
   var band = Band(:tube(:short))
-  for pace in [1.0, 1.4] { stack(edit band, :tube(:short), pace) }
-  for _ in 0..240 { band.tick(none) }
-  [none, some(ines), some(kofi), none, none] = mix_of(band, :wide).voices else panic("not two")
+  for pace in [1.0, 1.4, 1.8, 2.2] { stack(edit band, :tube(:short), pace) }
+  rest(edit band, 1)
+  [none, some(ines), some(kofi), some(mei), some(otto)] =
+    mix_of(band, each(Layout.all)).voices else panic("not four")
   expect ines.hertz == 264.0 and ines.left.loudness > ines.right.loudness
   expect kofi.hertz == 396.0 and kofi.right.loudness > kofi.left.loudness
+  expect mei.hertz == 528.0 and mei.left.loudness > mei.right.loudness
+  expect otto.hertz == 660.0 and otto.right.loudness > otto.left.loudness
 }

@@ -93,7 +93,12 @@ fn eased(spin: Spin, toward: Spin) -> Spin {
 }
 
 // Each edge of the slat chops the air once in a turn.
-pub fn Cord.hertz(self) -> F64 { 2.0 * F64(@spin) / F64(per_turn) }
+pub fn Cord.hertz(self) -> F64 {
+  claim (result - F64(@spin) / 500.0).abs() <= 1e-9
+  claim if @spin == 0 { result == 0.0 } else { 0.001 <= result <= 1001.0 }
+
+  2.0 * F64(@spin) / F64(per_turn)
+}
 
 // How far the cord is wound, from -1 to 1.
 pub fn Cord.winding(self) -> F64 { F64(@twist) / F64(@slat.full_twist) }
