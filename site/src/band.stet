@@ -17,6 +17,12 @@ pub data Part { whirl: Whirl, thrown_from: Vector, ticks: Int = 0, is_stopping: 
 pub type Refusal = silent | unsteady(turns: Int) | nobody_free
 
 pub type Band { pub readonly player: Player, parts: [Part?; 4] = [none; 4] }
+  // A handover is the only way for a friend to come by a sound.
+  claim every method except [hand_over] {
+    every friend: Friend {
+      @kept_by(friend) is none or @kept_by(friend) == old @kept_by(friend)
+    }
+  }
 
 pub fn Band.new(instrument: Instrument) -> Band {
   claim every friend: Friend { result.is_free(friend) }
@@ -93,6 +99,7 @@ pub fn Band.stop(edit self, friend: Friend) {
 pub fn Band.pick_up(edit self, instrument: Instrument) {
   claim every friend: Friend { @kept_by(friend) == old @kept_by(friend) }
   claim identical(@parts, old @parts)
+  claim @player.whirl.instrument == instrument and @player.whirl.airspeed == 0
 
   @player.pick_up(instrument)
 }
@@ -100,6 +107,8 @@ pub fn Band.pick_up(edit self, instrument: Instrument) {
 pub fn Band.tick(edit self, target: Vector?) {
   // Time alone never makes a friend start, stop or change her note.
   claim every friend: Friend { @kept_by(friend) == old @kept_by(friend) }
+
+  claim @player.streak == (old @player.streak).after(@player.whirl.sound(), @player.whirl.step())
 
   // Every swing that's still in someone's hand has kept to the slat's rule.
   claim @player.whirl.follows(old @player.whirl)

@@ -29,9 +29,23 @@ pub fn Heard.cents(self) -> F64 { 1200.0 * @pitch.log2() }
 
 pub fn Ear.place(self) -> Vector { Vector { x: @side * ear_distance } }
 
+// This is far beyond the picture, and far faster than any swing.
+spec fn is_in_earshot(tip: Vector, velocity: Vector) -> Bool {
+  tip.x.abs() <= 1e4 and tip.y.abs() <= 1e4 and velocity.x.abs() <= 1e6 and velocity.y.abs() <= 1e6
+}
+
 pub fn Ear.hears(self, tip: Vector, velocity: Vector) -> Heard {
+  // A tip that's nearing this ear is sharp in it, and one that's leaving is flat. `nearing` is its
+  // speed toward the ear times its distance, so only the slightest drift can round to in tune.
+  claim if is_in_earshot(tip, velocity) {
+    nearing = velocity.dot(@place() - tip)
+    (if nearing >= 0.0 { result.pitch >= 1.0 } else { result.pitch <= 1.0 })
+      and (if nearing >= 1.0 { result.pitch > 1.0 })
+      and (if nearing <= -1.0 { result.pitch < 1.0 })
+  }
+
   to_ear = @place() - tip
-  distance = to_ear.length().hypot(clearance)
+  distance = (to_ear.dot(to_ear) + clearance * clearance).sqrt()
   closing_speed = velocity.dot(to_ear) / distance
 
   // The head shades an ear from whatever is on its far side.
@@ -45,8 +59,10 @@ pub fn Ear.hears(self, tip: Vector, velocity: Vector) -> Heard {
 fn doppler(closing_speed: F64) -> F64 {
   require -fastest_tip <= closing_speed <= fastest_tip
 
-  claim if closing_speed >= 1.0 { result > 1.0 }
-  claim if closing_speed <= -1.0 { result < 1.0 }
+  claim if closing_speed >= 1e-5 { result > 1.0 }
+  claim if closing_speed <= -1e-5 { result < 1.0 }
+  claim if closing_speed >= 0.0 { result >= 1.0 }
+  claim if closing_speed <= 0.0 { result <= 1.0 }
   claim 0.9 <= result <= 1.12
 
   sound_speed / (sound_speed - closing_speed)

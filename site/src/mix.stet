@@ -78,6 +78,10 @@ fn voice_of(whirl: Whirl, held: Spot, hand_velocity: Vector) -> Voice? {
 
 // A growl swells with the spin, so it dies away at each reversal.
 fn growl_of(whirl: Whirl) -> (F64, F64) {
+  claim if whirl.cord is some(cord) {
+    result.0 == cord.hertz() and 0.0 <= result.1 <= 1.0 and (result.1 > 0.0) == (cord.spin > 0)
+  }
+
   hertz = whirl.cord?.hertz() else 0.0
   (hertz, swell(hertz))
 }

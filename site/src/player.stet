@@ -29,6 +29,9 @@ pub fn Player.tick(edit self, target: Vector?) {
   // She's credited with no more of a turn than the instrument has just made.
   claim @streak.swept <= old @streak.swept + @whirl.step().abs()
 
+  // Each tick is counted once, with the sound and the direction that the instrument really has.
+  claim @streak == (old @streak).after(@whirl.sound(), @whirl.step())
+
   @hand.tick(target)
   @whirl.drive(@hand)
   @streak.tick(@whirl.sound(), @whirl.step())

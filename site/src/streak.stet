@@ -55,7 +55,10 @@ pub fn Streak.tick(edit self, sound: Sound?, step: Step) {
 
   // Silence, a new note, a halt or a change of direction starts the count again.
   claim @swept == if is_on_course { old @swept + step.abs() } else { 0 }
-  claim if @course is some(kept) { sound == kept.sound }
+  claim match @course {
+    some(kept) => keeps_to(kept, sound, step)
+    none => sound is none or step == 0
+  }
 
   // A turn is counted only as it ends, and with the time that it really took.
   claim if ends_turn { @turns.last() == old @ticks + 1 and @ticks == 0 }
@@ -67,6 +70,18 @@ pub fn Streak.tick(edit self, sound: Sound?, step: Step) {
     @turns[@turns.size - (if ends_turn { 1 } else { 0 }) - back]
       == (old @turns)[old @turns.size - back]
   }
+
+  // No steady turn is missed. One is forgotten only if it's a fourth, or is too far from this one.
+  claim if is_on_course and @turns.size < turns_needed {
+    kept = @turns.size - (if ends_turn { 1 } else { 0 })
+    if kept < old @turns.size {
+      forgotten = (old @turns)[old @turns.size - kept - 1]
+      100 * (old @ticks + 1) > 112 * forgotten
+        or (ends_turn and 100 * forgotten > 112 * (old @ticks + 1))
+    }
+  }
+
+  claim if not is_on_course { @ticks == 0 }
 
   course = course_of(sound, step)
   if course is none or course != @course {
@@ -90,6 +105,13 @@ pub fn Streak.tick(edit self, sound: Sound?, step: Step) {
       turns: latest_where(@turns, turn => is_near_or_under(ticks, turn)),
     }
   }
+}
+
+// The streak one tick later. This lets a claim say what a streak was ticked with.
+pub fn Streak.after(self, sound: Sound?, step: Step) -> Streak {
+  var later = copy self
+  later.tick(sound, step)
+  later
 }
 
 fn course_of(sound: Sound?, step: Step) -> Course? {

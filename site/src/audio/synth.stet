@@ -18,9 +18,12 @@ const held_end_share = 0.25
 // One ear's share of a tone. `lead` is how many cycles the tip's motion has put it ahead.
 type Path { pitch: F64, loudness: F64, lead: F64 = 0.0 }
 
+// A voice's place in the mix.
+type Owner = Int where 0 <= it < voice_count
+
 // One unbroken sound from one of the voices. When the voice changes, this fades and another begins.
 type Tone {
-  owner: Int,
+  owner: Owner,
   voice: Voice,
   hertz: F64,
   left: Path,
@@ -37,6 +40,15 @@ pub type Synth { sample_rate: F64, tones: List<Tone> = [], tones_begun: Int = 0 
 pub fn Synth.new(sample_rate: F64) -> Synth { Synth { sample_rate } }
 
 pub fn Synth.play(edit self, mix: Mix) {
+  // Every voice of the mix has a tone, and every other tone is fading away.
+  claim every owner in 0..voice_count {
+    mix.voices[owner] is none or @tones.any(tone => tone.owner == owner and not tone.is_fading)
+  }
+
+  claim every tone in @tones {
+    tone.is_fading or identical(mix.voices[tone.owner], some(tone.voice))
+  }
+
   for edit tone in @tones {
     if not tone.is_fading
         and mix.voices[tone.owner] is some(voice)
@@ -54,7 +66,7 @@ pub fn Synth.play(edit self, mix: Mix) {
   }
 }
 
-fn Synth.begin(edit self, owner: Int, voice: Voice) {
+fn Synth.begin(edit self, owner: Owner, voice: Voice) {
   @tones_begun += 1
   @tones.push(Tone {
     owner,

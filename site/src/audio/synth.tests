@@ -25,7 +25,11 @@ fn sung(tube: Tube, harmonic: u8) -> Voice {
 
 // Plays one voice for a while, and gives the left and the right channel.
 fn listen(edit synth: Synth, voice: Voice?, ms: Int) -> (List<F64>, List<F64>) {
-  synth.play(Mix { voices: [voice, none, none, none, none] })
+  listen_to(edit synth, Mix { voices: [voice, none, none, none, none] }, ms)
+}
+
+fn listen_to(edit synth: Synth, mix: Mix, ms: Int) -> (List<F64>, List<F64>) {
+  synth.play(mix)
   var block = List.filled(2 * rate * ms / 1000, F32(0.0))
   synth.fill(edit block)
   (
@@ -100,6 +104,53 @@ test "a growl follows the spin, and has overtones that a small speaker can play"
   _ = listen(edit synth, plain(:growl(:bull), 40.0), 200)
   (left, _) = listen(edit synth, plain(:growl(:bull), 70.0), 500)
   expect strongest(left, 30, 90) == 70 and amplitude(left, 280) > 0.03
+}
+
+test "all five voices are in both channels, and one that stops leaves the rest" {
+  var synth = Synth(F64(rate))
+  growler = plain(:growl(:bull), 60.0)
+  var mix = Mix {
+    voices: [sung(:short, 5), sung(:long, 8), growler, sung(:middle, 8), sung(:short, 7)],
+  }
+
+  _ = listen_to(edit synth, mix, 100)
+  stopped = each(0..voice_count)
+  mix.voices[stopped] = none
+  _ = listen_to(edit synth, mix, 100)
+  (left, right) = listen_to(edit synth, mix, 400)
+
+  // Each is as strong as it would be alone. Much of a growl is in its overtones.
+  for owner, (hertz, alone) in [
+    (660, 0.225), (704, 0.225), (60, 0.15), (792, 0.225), (924, 0.225),
+  ] {
+    for level in [amplitude(left, hertz), amplitude(right, hertz)] {
+      expect level.is_near(if owner == stopped { 0.0 } else { alone }, 0.02)
+    }
+  }
+}
+
+test "a growl wavers and wheels as a note does, and is silent while its slat stalls" {
+  var synth = Synth(F64(rate))
+  voice = Voice {
+    ..plain(:growl(:hornet), 200.0),
+    left: Heard { pitch: 1.04, loudness: 1.0 },
+    right: Heard { pitch: 0.96, loudness: 0.5 },
+  }
+
+  (left, right) = listen(edit synth, voice, 250)
+  expect strongest(left, 185, 215) == 207 and strongest(right, 185, 215) == 193
+
+  var in_tune = Synth(F64(rate))
+  (near, far) = listen(
+    edit in_tune,
+    Voice { ..voice, left: Heard { loudness: 1.0 }, right: Heard { loudness: 0.5 } },
+    250,
+  )
+  expect (amplitude(near, 200) / amplitude(far, 200)).is_near(2.0, 0.001)
+
+  stalled = Voice { ..voice, hertz: 0.0, strength: 0.0 }
+  _ = listen(edit synth, stalled, 150)
+  expect listen(edit synth, stalled, 50).0.all(sample => sample.abs() < 1e-4)
 }
 
 test "a full band is loud, and doesn't clip" {
