@@ -85,6 +85,24 @@ test "a second finger doesn't take the swing, and a touch that's cut short hands
   expect kept(tab).is_empty() and coach(tab) == "It's coasting. Take hold again to keep it going."
 }
 
+test "a window that loses the focus lets the swing coast, and hands nothing over" {
+  set_time_limit(120s)
+  tab = open_page()
+  aim_for(tab, 3)
+  wait(9s)
+  press(tab)
+  expect coach(tab) == "Steady! Let go and Ines will take it."
+
+  // Hiding the tab is the one step that takes the focus from its window.
+  tab.hide()
+  tab.show()
+  expect kept(tab).is_empty() and coach(tab) == "It's coasting. Take hold again to keep it going."
+
+  // The turns still count, but the button that's let go afterward no longer has the swing.
+  tab.pointer_up()
+  expect kept(tab).is_empty() and tab.attribute(css(".ring"), "aria-label") == "3 of 3 steady turns"
+}
+
 test "the sky has a ribbon to each side for each friend, at her note's height" {
   set_time_limit(120s)
   tab = open_page()

@@ -57,8 +57,10 @@ task follow_window {
   }
 }
 
-// A button that's let go in another window is never reported.
+// A button that's let go in another window is never reported. Losing the focus offers nothing.
 task drop_on_blur {
+  claim never uses Band.hand_over
+
   loop {
     await Window.wait_for(["blur"])
     if @control is :pointer(_) { @control = :resting }
@@ -118,6 +120,8 @@ pub fn let_go(pointer_id: Int) {
 
 // A gesture that the browser cuts short offers nothing.
 pub fn drop(pointer_id: Int) {
+  claim never uses Band.hand_over
+
   if is_held_by(pointer_id) { @control = :resting }
 }
 
