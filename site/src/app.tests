@@ -57,6 +57,19 @@ test "the gauge shows the note, the harmonic and the airspeed as the keys go up 
   expect rung(tab) == "silent"
 }
 
+test "a hidden tab is paused, and doesn't make up the time when it's shown again" {
+  tab = open_page()
+  aim_for(tab, 8)
+  wait(500ms)
+  before = text_of(tab, "#airspeed")
+  tab.hide()
+  wait(1m)
+  expect text_of(tab, "#airspeed") == before
+  tab.show()
+  wait(200ms)
+  expect text_of(tab, "#airspeed") != before and rung(tab) == "silent"
+}
+
 test "a new instrument starts from rest, but choosing the same one again changes nothing" {
   set_time_limit(120s)
   tab = open_page()

@@ -34,8 +34,10 @@ pub fn is_needed(letter: Letter) -> Bool {
 
 pub fn try_for(chord: Chord) { @chosen = chord }
 
-// A chord has to be held, so one that she only climbs through doesn't count.
+// A chord has to be held, so one that she only climbs through doesn't count. A hidden tab is
+// paused, so time there isn't holding it.
 task record_chords {
+  run while not play.is_hidden
   restart on @sounding, @chosen
 
   chord = @sounding else return

@@ -1,4 +1,4 @@
-import test_tabs { css, open_blank_tab, wait }
+import test_tabs { BrowserTab, becomes_true, css, open_blank_tab, wait }
 import ./gestures { aim_for, open_page, stack, text_of }
 
 with test_tabs
@@ -27,6 +27,35 @@ test "a chord that's stacked up is named, goes in the book, and is still there a
   tab.reload()
   tab.click("Chord book")
   expect text_of(tab, ".found") == "C major C · E · G"
+}
+
+// Has a friend hold C, and climbs to G. It returns at the frame where the open fifth begins.
+fn reach_open_fifth() -> BrowserTab {
+  tab = open_page()
+  stack(tab, "Short tube", 2)
+  aim_for(tab, 3)
+  expect becomes_true(9s, () => text_of(tab, "#chord") == "Open fifth")
+  tab
+}
+
+test "a chord counts once it has been held for a second and a half, and no sooner" {
+  set_time_limit(120s)
+  tab = reach_open_fifth()
+  wait(1300ms)
+  expect text_of(tab, "#found") == "0/10"
+  wait(300ms)
+  expect text_of(tab, "#found") == "1/10"
+}
+
+test "time in a hidden tab doesn't count toward holding a chord" {
+  set_time_limit(120s)
+  tab = reach_open_fifth()
+  tab.hide()
+  wait(10s)
+  tab.show()
+  expect text_of(tab, "#found") == "0/10"
+  wait(1600ms)
+  expect text_of(tab, "#found") == "1/10"
 }
 
 test "the chord that's chosen in the book becomes the goal" {

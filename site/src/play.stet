@@ -18,6 +18,7 @@ pub var outcome: Outcome? = none
 pub var trail = Trail()
 pub var ticks_since_sample = 0
 pub var layout = window_layout()
+pub var is_hidden = false
 
 pub live instrument = @band.player.whirl.instrument
 pub live mix = mix_of(@band, @layout)
@@ -54,6 +55,13 @@ task follow_window {
   loop {
     await Window.wait_for(["resize"])
     @layout = window_layout()
+  }
+}
+
+task follow_visibility {
+  loop {
+    await Window.wait_for(["visibilitychange"])
+    @is_hidden = not Window.is_visible()
   }
 }
 

@@ -17,11 +17,10 @@ pub type Status = untried | held_back | playing | unavailable
 
 pub var status = Status.untried
 pub var is_muted = false
-var is_hidden = false
 var audio: AudioContext? = none
 
 // A hidden tab gets no frames, so whatever was sounding would freeze into a drone.
-live wanted = if @is_muted or @is_hidden { Mix {} } else { play.mix }
+live wanted = if @is_muted or play.is_hidden { Mix {} } else { play.mix }
 
 // Call this on anything that the browser may count as the person's leave to make sound.
 pub fn wake() {
@@ -66,13 +65,6 @@ task feed {
     mix = @wanted
     await synth.run((edit it) => it.play(mix))
     await until @wanted != mix
-  }
-}
-
-task follow_visibility {
-  loop {
-    await Window.wait_for(["visibilitychange"])
-    @is_hidden = not Window.is_visible()
   }
 }
 
