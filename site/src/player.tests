@@ -1,11 +1,19 @@
 import math { tau }
 import ./air { ticks_per_second }
 import ./hand { overhead, reach }
+import ./instrument { instruments }
 import ./slat { Cord, Slat }
 import ./stirring { circles }
+import ./tube { Tube }
+import ./vector { heading }
 
+// No tube sings its fundamental, so 1 is free to stand for a growl.
 fn harmonic(player: Player) -> Int {
-  if player.whirl.sound() is some(:note(note)) { note.harmonic } else { 0 }
+  match player.whirl.sound() {
+    some(:note(note)) => note.harmonic
+    some(:growl(_)) => 1
+    none => 0
+  }
 }
 
 // The harmonics that sound along this path, each once for as long as it lasts, with 0 for silence.
@@ -23,7 +31,7 @@ fn held(path: [Vector]) -> List<Vector?> { path.map(place => some(place)) }
 fn let_go(seconds: Int) -> List<Vector?> { List.filled(seconds * ticks_per_second, none) }
 
 test "fast circles climb through every note in turn, and it coasts back down through them" {
-  var player = Player(:tube(:short))
+  var player = Player(:tube(each(Tube.all)))
   expect sung(edit player, held(circles(3.6, 6))) == [0, 2, 3, 4, 5, 6, 7, 8]
   down = sung(edit player, let_go(12))
   expect down.starts_with([8, 7, 6, 5, 4, 3, 2]) and down.last() == 0
@@ -31,30 +39,98 @@ test "fast circles climb through every note in turn, and it coasts back down thr
 
 test "the swing settles at the hand's pace, whichever way and however wide the circles are" {
   pace = each(1.0, -1.4, 2.2, -3.0)
-  var player = Player(:tube(:short))
-  _ = sung(edit player, held(circles(pace, 10, radius: each(20.0, 60.0, 120.0))))
-  expect F64(player.whirl.airspeed).is_near(pace.abs() * tau * 130.0, 50.0)
-  expect player.streak.is_steady() and (player.whirl.rate > 0.0) == (pace > 0.0)
+  var player = Player(each(instruments))
+  path = held(circles(pace, 10, radius: each(20.0, 60.0, 120.0)))
+  _ = sung(edit player, path[..7 * ticks_per_second])
+  lately = sung(edit player, path[7 * ticks_per_second..])
+
+  // That's within 50 cm/s for the short tube.
+  radians_a_second = F64(player.whirl.airspeed) / player.whirl.length()
+  expect radians_a_second.is_near(pace.abs() * tau, 50.0 / 130.0)
+  expect (player.whirl.rate > 0.0) == (pace > 0.0)
+
+  // This pace puts the long tube on the edge between two notes, and a broken note isn't steady.
+  is_on_an_edge = player.whirl.instrument == :tube(:long) and pace == -1.4
+  expect player.streak.is_steady() == not (is_on_an_edge and lately.size > 1)
+}
+
+// Moves the pointer for one second of a swing that starts from rest. Nothing may sound in the first
+// half, and the air may never be as fast as at one turn a second, which gives the lowest note.
+fn expect_a_slow_start(edit player: Player, place_at: fn(Int, Whirl) -> Vector) {
+  for tick in 0..ticks_per_second {
+    player.tick(place_at(tick, player.whirl))
+    expect harmonic(player) <= if tick < ticks_per_second / 2 { 0 } else { 2 }
+    expect F64(player.whirl.airspeed) < tau * player.whirl.length()
+  }
 }
 
 test "momentum takes time to build, however wildly she starts" {
-  var player = Player(:tube(:short))
-  _ = sung(edit player, held(circles(each(3.0, 5.0, 8.0), 1, radius: reach)))
-  expect harmonic(player) <= 2
+  var player = Player(each(instruments))
+  path = circles(each(3.0, 5.0, 8.0, -2.0, -8.0), 1, radius: reach)
+  expect_a_slow_start(edit player, (tick, _) => path[tick])
 }
 
-test "slow circles, a flick and a straight shake make no sound" {
-  flick = List.filled(480, overhead - Vector { x: reach })
-  shake = circles(3.0, 6, radius: reach).map(place => Vector { x: place.x, y: overhead.y })
-  var player = Player(:tube(:short))
-  expect sung(edit player, held(each(circles(0.6, 10), flick, shake))) == [0]
+test "momentum takes time to build, even for a hand that always leads the tip" {
+  var player = Player(each(instruments))
+  lead = tau * F64(each(0..8)) / 8.0
+  expect_a_slow_start(edit player, (_, whirl) => overhead + heading(whirl.angle + lead) * reach)
 }
 
-test "a tube that she picks up as she lets go just hangs there" {
+test "momentum takes time to build, wherever the pointer jumps" (jumps: [(i8, i8); 20]) {
+  for instrument in instruments {
+    var player = Player(instrument)
+    expect_a_slow_start(edit player, (tick, _) => {
+      (x, y) = jumps[tick / 12]
+      overhead + Vector { x: F64(x), y: F64(y) }
+    })
+  }
+}
+
+test "an instrument that she picks up in mid swing gets none of the last one's momentum" {
+  var player = Player(:tube(:short))
+  path = circles(3.0, 5)
+  _ = sung(edit player, held(path))
+  player.pick_up(each(instruments))
+  expect_a_slow_start(edit player, (tick, _) => path[tick])
+}
+
+test "a flick or a straight shake makes no sound, in any direction" {
+  along = heading(tau * F64(each(0..8)) / 8.0)
+  flick = List.filled(480, overhead + along * reach)
+  shake = circles(each(0.4, 1.0, 3.0), 6, radius: reach).map(place => overhead + along * place.x)
+  for instrument in instruments {
+    for path in [flick, shake] {
+      var player = Player(instrument)
+      expect sung(edit player, held(path)) == [0]
+    }
+  }
+}
+
+test "slow circles make no sound, and a turn a second makes the lowest" {
+  instrument = each(instruments)
+  (way, radius) = (each(1.0, -1.0), each(55.0, reach))
+
+  // The Bull has the Hornet's threshold on a far longer cord, so it growls at a slower pace.
+  slow = if instrument == :slat(:bull) { 0.35 } else { 0.6 }
+  var player = Player(instrument)
+  expect sung(edit player, held(circles(way * slow, 10, radius: radius))) == [0]
+  _ = sung(edit player, held(circles(way, 10, radius: radius)))
+  expect harmonic(player) == if instrument is :slat(_) { 1 } else { 2 }
+}
+
+test "an instrument that she picks up as she lets go just hangs there" {
   var player = Player(:tube(:long))
   _ = sung(edit player, held(circles(3.0, 4)))
-  player.pick_up(:tube(:long))
+  player.pick_up(each(instruments))
   expect sung(edit player, let_go(5)) == [0] and player.whirl.airspeed == 0
+}
+
+test "a swing that's let go coasts for a while, and then falls silent" {
+  var player = Player(each(instruments))
+  _ = sung(edit player, held(circles(2.0, 6)))
+  expect not sung(edit player, let_go(1)).has(0)
+  _ = sung(edit player, let_go(20))
+  expect sung(edit player, let_go(10)) == [0]
 }
 
 fn cord_of(player: Player) -> Cord { player.whirl.cord else panic("she's swinging a slat") }
@@ -86,19 +162,16 @@ test "a slat that's left hanging stays half wound, and goes on the same way when
 }
 
 test "three counted turns are three whole turns of the instrument as it's drawn" {
-  var player = Player(:tube(:middle)), radians = 0.0
-  for place in circles(1.3, 9) {
+  var player = Player(each(instruments)), moves = List<F64>()
+  way = each(1.0, -1.0)
+  for place in circles(way * 1.3, 9) {
     before = player.whirl.angle
     player.tick(place)
-    radians = if player.streak.swept == 0 {
-      0.0
-    } else {
-      radians + (player.whirl.angle - before).floor_mod(tau)
-    }
-
+    moves.push((way * (player.whirl.angle - before)).floor_mod(tau))
     if player.streak.is_steady() { break }
   }
 
+  radians = moves[moves.size - player.streak.turns.sum()..].sum()
   expect player.streak.is_steady() and (radians / tau).is_near(3.0, 0.01)
 }
 
