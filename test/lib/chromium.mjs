@@ -54,8 +54,9 @@ export async function withPage(site, setup, steps) {
     const { targetId } = await call("Target.createTarget", { url: "about:blank" });
     const { sessionId } = await call("Target.attachToTarget", { targetId, flatten: true });
     const send = (method, params) => call(method, params, sessionId);
+    const options = { returnByValue: true, awaitPromise: true };
     const evaluate = async (expression) =>
-      (await send("Runtime.evaluate", { expression, returnByValue: true })).result.value;
+      (await send("Runtime.evaluate", { expression, ...options })).result.value;
 
     await send("Page.enable");
     await send("Page.addScriptToEvaluateOnNewDocument", { source: `(${setup})()` });
