@@ -1,5 +1,7 @@
 import test_tabs { BrowserTab, becomes_true, css, open_blank_tab, role, wait }
+import ./control { Control, Stirrer }
 import ./gestures { aim_for, circle, field, numbers_in, open_page, press, text_of }
+import ./player { Player }
 import ./vector { Vector }
 
 with test_tabs
@@ -55,6 +57,24 @@ test "the gauge shows the note, the harmonic and the airspeed as the keys go up 
   for _ in 0..3 { tab.press("down") }
   wait(8s)
   expect rung(tab) == "silent"
+}
+
+test "the swing builds at the same speed, whatever the screen's frame rate" {
+  set_time_limit(120s)
+  tab = open_page()
+  tab.set_frame_rate(each(12, 60, 144))
+  aim_for(tab, 8)
+  wait(2s)
+  shown = text_of(tab, "#airspeed").words().list().filter_map(word => word.to_float())
+
+  // Those two seconds are 480 ticks. The gauge rounds down to a tenth.
+  var player = Player(:tube(:short)), keys = Control.keys(Stirrer { level: 8 })
+  for _ in 0..480 {
+    keys.tick(player.whirl.instrument)
+    player.tick(keys.target())
+  }
+
+  expect shown == [F64(player.whirl.airspeed / 10) / 10.0]
 }
 
 test "a hidden tab is paused, and doesn't make up the time when it's shown again" {

@@ -47,6 +47,23 @@ test "a chord counts once it has been held for a second and a half, and no soone
   expect text_of(tab, "#found") == "1/10"
 }
 
+test "finding the chord that she chose moves the goal on, and holding it again adds nothing" {
+  set_time_limit(120s)
+  tab = open_page()
+  tab.click("Chord book")
+  tab.click("Open fifth")
+  stack(tab, "Short tube", 2)
+  stack(tab, "Short tube", 3)
+  expect text_of(tab, "#goal") == "Try for C major" and text_of(tab, "#found") == "1/10"
+
+  tab.click("Chord book")
+  tab.click("Open fifth, found")
+  expect text_of(tab, "#goal") == "Try for Open fifth"
+  wait(2s)
+  expect text_of(tab, "#goal") == "Try for C major"
+  expect tab.stored(:local, "chord-book") == `{"found":["open_fifth"]}`
+}
+
 test "time in a hidden tab doesn't count toward holding a chord" {
   set_time_limit(120s)
   tab = reach_open_fifth()
