@@ -25,34 +25,67 @@ It's written in Stet, whose pages are experimental. It has been tried only in Ch
 
 ## The rules
 
-**A tube sounds a whole-numbered harmonic, which its airspeed chooses.** It's proved that the
-harmonic is the highest whose threshold has been reached, that a tube has none exactly when it's
-below the lowest threshold, and that more airspeed never gives a lower one. It's also proved that
-the voice made for the speakers has just that multiple of the fundamental, and that a silent tube
-has no voice. That the samples have this frequency, and fade to nothing, is only tested.
+**A tube sounds a whole-numbered harmonic, which its airspeed chooses.**
 
-**A slat reverses its spin only after its cord winds up.** It's proved that it reverses when the
-cord is fully wound in the way that it's spinning, and at no other time, that it stops to do so,
-and that the twist only moves with the spin and never passes the limit. That a swung slat does
-reverse every few seconds is only tested.
+- *Proved:* the harmonic is the highest whose threshold has been reached, a tube has none exactly
+  when it's below the lowest threshold, and more airspeed never gives a lower one. Each of the five
+  voices in the mix is that of its own swing: a note has just that multiple of the fundamental and
+  at least half strength, a growl has its own cord's frequency, and a silent swing or an empty hand
+  has no voice. The synthesizer keeps a tone for each voice that it's given, and marks every other
+  to fade.
+- *Only tested:* that the airspeed follows the swing, that the samples have these frequencies and
+  fade to nothing, and that the page sends the mix to the synthesizer and on to the speakers.
+
+**A slat reverses its spin only after its cord winds up.**
+
+- *Proved:* it reverses when the cord is fully wound in the way that it's spinning, and at no other
+  time, and it stops to do so. The twist only moves with the spin and never passes the limit. Only
+  the air speeds a slat up, so one that has stopped in still air keeps its twist. This holds at
+  every tick of the band, in her hand or a friend's and at any airspeed. A handover, a stop and her
+  choice of another instrument leave the friends' cords as they are, and the friend who takes a
+  swing gets her cord as it is. Only a slat that she has just picked up has a fresh one.
+- *Only tested:* that a swung slat does reverse every few seconds, and that the page doesn't give
+  her a fresh slat when she chooses the one that she's swinging.
 
 **A handover is accepted only after three steady turns.** Turns are steady if they follow one
 another the same way around, with one unbroken note or growl, and none takes over 12% longer than
-another. It's proved that a handover succeeds exactly when three turns are counted and a friend is
-free, that counted turns are steady in that sense, and that they can't be spent twice. It's also
-proved that the friend takes the same sound, and that neither time nor another handover changes it.
-That the count goes by the angle that's drawn, and that it misses no steady turn, is only tested.
+another.
 
-**Pitch wavers as the tip nears and leaves each ear.** It's proved that the formula raises the pitch
-for a tip that's closing at 1 cm/s or more, and lowers it for one that's leaving as fast. Working
-out that speed from the picture, and the loudness in each ear, are only tested.
+- *Proved:* a handover succeeds exactly when three turns are counted and a friend is free, and no
+  other method of the band gives a friend a sound. Each tick is counted once, with the swing's own
+  sound and step. Counted turns are steady in that sense, and one is forgotten only for a break in
+  that rule or for a fourth. They can't be spent twice. The friend takes the same sound, and neither
+  time nor another handover changes it.
+- *Checked by the compiler:* the code that runs when the window loses the focus, or a touch is cut
+  short, has no way to call the handover. Page tests also play both.
+- *Only tested:* that a swing's step is the angle that it's drawn to move by, and that letting go
+  and H do offer the swing.
 
-**Momentum has to be built.** This is only tested, with the short tube: a flick, a straight shake
-and slow circles make no sound, and a second of wild stirring reaches no more than the lowest note.
+**Pitch wavers as the tip nears and leaves each ear.**
 
-No claim covers what's drawn, the chord book, or the handling of the pointer and the keys. Page
-tests play those and read back the gauges, tags and ribbons. test/speakers.mjs listens to the built
-page in real time. Nothing checks that it sounds pleasant.
+- *Proved:* given a tip's place and velocity, an ear hears it sharp if it's nearing and flat if it's
+  leaving, though the very slightest drift may round to in tune. That covers tips up to 100 m away
+  and 10 km/s.
+- *Only tested:* that the place and the velocity are those of the tip that's drawn, the size of the
+  waver, the loudness in each ear, and that each ear has its own channel at the speakers.
+
+**Momentum has to be built.**
+
+- *Proved:* whatever she picks up starts with no airspeed.
+- *Only tested,* with all five instruments: a flick, a straight shake and slow circles make no
+  sound. However wildly she stirs, the first half second is silent, and the first second reaches no
+  more than the lowest note or a growl. Slow is 0.6 turns a second, or 0.35 for the Bull, whose long
+  cord makes it growl from about 0.4.
+
+The proofs are about calls that return. Indexes and sums that aren't proved safe are checked at run
+time, and so is the page's assumption that a friend keeps what she takes.
+
+No claim covers what's drawn, the chord book, the frame loop, or the rest of the handling of the
+pointer and the keys. Page tests play those and read back the gauges, tags and ribbons. Two scripts
+listen to the built page in real time. test/speakers.mjs hears a note, both slats, Mute and a hidden
+tab. test/ears.mjs hears the sound wheel and waver with the drawn tip, and all five voices at once,
+with each friend on her own side. Nothing checks the echo's length, what a browser with no audio
+shows, or that it sounds pleasant.
 
 ## Choices where the brief is silent
 
@@ -64,7 +97,7 @@ page in real time. Nothing checks that it sounds pleasant.
 - A touch that's cut short, or a window that loses the focus, hands nothing over. A hidden tab is
   paused and silent.
 - A chord counts in any octave, once it has been held for a second and a half with no stray note.
-  The book is kept in this browser.
+  Hiding the tab starts that time again. The book is kept in this browser.
 
 ## The code
 
