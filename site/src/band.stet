@@ -36,6 +36,11 @@ pub spec fn Band.whirl_of(self, friend: Friend) -> Whirl? { @parts[Int(friend)]?
 
 // The sound that a friend is keeping up. One who is winding down isn't keeping up any.
 pub fn Band.kept_by(self, friend: Friend) -> Sound? {
+  claim match @part_of(friend) {
+    some(part) if not part.is_stopping => result == part.whirl.sound()
+    else => result is none
+  }
+
   part = try @parts[Int(friend)]
   if part.is_stopping { none } else { part.whirl.sound() }
 }

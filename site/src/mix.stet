@@ -3,6 +3,7 @@ import ./band { Band, Friend }
 import ./ears { Ear, Heard }
 import ./instrument { Sound }
 import ./layout { Layout }
+import ./notes { Note }
 import ./placing { Spot, feet_of, held_end }
 import ./vector { Vector }
 import ./whirl { Whirl }
@@ -60,8 +61,7 @@ fn voice_of(whirl: Whirl, held: Spot, hand_velocity: Vector) -> Voice? {
 
   sound = try whirl.sound()
   (hertz, strength) = match sound {
-    // High notes seem louder, so they're held back a little.
-    :note(sung) => (F64(sung.hertz()), 1.05 - F64(sung.hertz()) / 2600.0)
+    :note(sung) => (F64(sung.hertz()), strength_of(sung))
     :growl(_) => growl_of(whirl)
   }
 
@@ -74,6 +74,13 @@ fn voice_of(whirl: Whirl, held: Spot, hand_velocity: Vector) -> Voice? {
     left: Ear.left.hears(tip, velocity),
     right: Ear.right.hears(tip, velocity),
   }
+}
+
+// High notes seem louder, so they're held back a little.
+fn strength_of(note: Note) -> F64 {
+  claim 0.5 <= result <= 1.0
+
+  1.05 - F64(note.hertz()) / 2600.0
 }
 
 // A growl swells with the spin, so it dies away at each reversal.

@@ -54,7 +54,16 @@ pub fn Whirl.new(instrument: Instrument) -> Whirl {
   Whirl { instrument, cord: if instrument is :slat(slat) { Cord(slat) } else { none } }
 }
 
-pub fn Whirl.sound(self) -> Sound? { @instrument.sound_at(@airspeed) }
+pub fn Whirl.sound(self) -> Sound? {
+  // Most of the other claims go by this, so it has to be the swing's own airspeed that chooses.
+  claim result == @instrument.sound_at(@airspeed)
+
+  // An instrument in still air is silent, and none makes another's sound.
+  claim if result is some(sound) { @airspeed > 0 and sound.instrument() == @instrument }
+
+  @instrument.sound_at(@airspeed)
+}
+
 pub fn Whirl.length(self) -> F64 { F64(@instrument.centimeters()) }
 
 // Where the far end is and how it's moving, as seen from the hand.
