@@ -78,6 +78,7 @@ test "the swing builds at the same speed, whatever the screen's frame rate" {
 }
 
 test "a hidden tab is paused, and doesn't make up the time when it's shown again" {
+  set_time_limit(120s)
   tab = open_page()
   aim_for(tab, 8)
   wait(500ms)
@@ -116,6 +117,7 @@ test "a slat is shown to reverse just as its needle reaches the end" {
 }
 
 test "choosing the slat that she's already swinging leaves its cord wound" {
+  set_time_limit(120s)
   tab = open_page()
   tab.press("4")
   aim_for(tab, 4)

@@ -45,7 +45,14 @@ pub fn Band.kept_by(self, friend: Friend) -> Sound? {
   if part.is_stopping { none } else { part.whirl.sound() }
 }
 
-pub fn Band.is_free(self, friend: Friend) -> Bool { @kept_by(friend) is none }
+pub fn Band.is_free(self, friend: Friend) -> Bool {
+  claim result == match @part_of(friend) {
+    some(part) => part.is_stopping or part.whirl.sound() is none
+    none => true
+  }
+
+  @kept_by(friend) is none
+}
 
 // Who would take the next swing.
 pub fn Band.next_free(self) -> Friend? { Friend.all.first_where(friend => @is_free(friend)) }

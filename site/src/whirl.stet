@@ -3,8 +3,9 @@ import math { tau }
 import ./air { Airspeed, tick_seconds, top_airspeed }
 import ./hand { Hand }
 import ./instrument { Instrument, Sound }
-import ./slat { Cord, is_one_tick }
+import ./slat { Cord, growl_threshold, is_one_tick }
 import ./streak { Step, full_turn }
+import ./tube { Harmonic }
 import ./vector { Vector, heading }
 
 // Rates are in radians a second, and the forces here in radians a second squared.
@@ -56,7 +57,13 @@ pub fn Whirl.new(instrument: Instrument) -> Whirl {
 
 pub fn Whirl.sound(self) -> Sound? {
   // Most of the other claims go by this, so it has to be the swing's own airspeed that chooses.
-  claim result == @instrument.sound_at(@airspeed)
+  claim match @instrument {
+    :tube(tube) => every harmonic: Harmonic {
+      (result is some(:note(note)) and harmonic <= note.harmonic)
+        == (tube.threshold(harmonic) <= @airspeed)
+    }
+    :slat(_) => (result is none) == (@airspeed < growl_threshold)
+  }
 
   // An instrument in still air is silent, and none makes another's sound.
   claim if result is some(sound) { @airspeed > 0 and sound.instrument() == @instrument }
