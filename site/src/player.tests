@@ -106,6 +106,14 @@ test "a flick or a straight shake makes no sound, in any direction" {
   }
 }
 
+test "a flick that curves makes no sound" {
+  var player = Player(each(instruments))
+
+  // It's half a circle in a fifth of a second, and then the pointer stays where it stopped.
+  flick = circles(2.5, 1, radius: 120.0)[..48]
+  expect sung(edit player, held(flick + List.filled(5 * ticks_per_second, flick[47]))) == [0]
+}
+
 test "slow circles make no sound, and a turn a second makes the lowest" {
   instrument = each(instruments)
   (way, radius) = (each(1.0, -1.0), each(55.0, reach))
