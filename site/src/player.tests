@@ -1,5 +1,6 @@
 import math { tau }
 import ./air { ticks_per_second }
+import ./control { Grasp }
 import ./hand { overhead, reach }
 import ./instrument { instruments }
 import ./slat { Cord, Slat }
@@ -112,6 +113,48 @@ test "a flick that curves makes no sound" {
   // It's half a circle in a fifth of a second, and then the pointer stays where it stopped.
   flick = circles(2.5, 1, radius: 120.0)[..48]
   expect sung(edit player, held(flick + List.filled(5 * ticks_per_second, flick[47]))) == [0]
+}
+
+// A place anywhere in the wide picture, or a little beyond it.
+fn in_picture(x: i8, y: i8) -> Vector { overhead + Vector { x: 4.0 * F64(x), y: 2.5 * F64(y) } }
+
+test "nothing that she does in a third of a second makes a sound" (moves: [(i8, i8); 10]) {
+  places = moves.map(((x, y)) => in_picture(x, y))
+  var grasp = Grasp(1, places[0]), path = List<Vector?>()
+  for place in places {
+    grasp.move_to(place)
+    path.extend(List.filled(ticks_per_second / 30, some(grasp.target)))
+  }
+
+  for instrument in instruments {
+    for rest in [some(grasp.target), none] {
+      var player = Player(instrument)
+      expect sung(edit player, path + List.filled(3 * ticks_per_second, rest)) == [0]
+    }
+  }
+}
+
+test "a pointer that has stopped gives a swing no more than one that has let go" (
+  pace: i8,
+  radius: u8,
+  ticks: u8,
+  picks_up: Bool,
+) {
+  path = circles(F64(pace) / 25.0, 3, radius: F64(radius))[..2 * Int(ticks) + 1]
+  stopped = path[path.size - 1]
+  for instrument in instruments {
+    // Her hand takes a moment to catch up with the pointer.
+    var holding = Player(instrument)
+    _ = sung(edit holding, held(path + List.filled(ticks_per_second / 4, stopped)))
+    if picks_up { holding.pick_up(instrument) }
+
+    var coasting = copy holding
+    for _ in 0..2 * ticks_per_second {
+      holding.tick(stopped)
+      coasting.tick(none)
+      expect (holding.whirl.airspeed - coasting.whirl.airspeed).abs() <= 5
+    }
+  }
 }
 
 test "slow circles make no sound, and a turn a second makes the lowest" {
