@@ -72,9 +72,10 @@ another.
 **Momentum has to be built.**
 
 - *Proved:* whatever she picks up starts with no airspeed.
-- *Only tested,* with all five instruments: a flick, a straight shake and slow circles make no
-  sound. However wildly she stirs, the first half second is silent, and the first second reaches no
-  more than the lowest note or a growl. Slow is 0.6 turns a second, or 0.35 for the Bull, whose long
+- *Only tested,* with all five instruments: a flick (any gesture of up to a third of a second), a
+  straight shake and slow circles make no sound. A pointer that stops leaves the swing to coast.
+  However wildly she stirs, the first half second is silent, and the first second reaches no more
+  than the lowest note or a growl. Slow is 0.6 turns a second, or 0.35 for the Bull, whose long
   cord makes it growl from about 0.4.
 
 The proofs are about calls that return. Indexes and sums that aren't proved safe are checked at run

@@ -39,15 +39,17 @@ pub fn Hand.tick(edit self, target: Vector?) {
   @pull += (acceleration - @pull) * (tick_seconds / jolt_seconds)
   @position += @velocity * tick_seconds
 
-  // A hand that has let go stops stirring at once, or it would set the next tube going by itself.
-  if target is none {
+  // A hand that has let go, or has dropped below half of its recent speed, stops stirring at once.
+  // Otherwise the averages would go on driving the swing for over a second by themselves.
+  speed_squared = @velocity.dot(@velocity)
+  if target is none or speed_squared < @energy / 4.0 {
     @swirl = 0.0
     @energy = 0.0
     return
   }
 
   @swirl += (@velocity.cross(acceleration) - @swirl) * tick_seconds / memory_seconds
-  @energy += (@velocity.dot(@velocity) - @energy) * tick_seconds / memory_seconds
+  @energy += (speed_squared - @energy) * tick_seconds / memory_seconds
 }
 
 pub fn within_reach(point: Vector) -> Vector { overhead + (point - overhead).limited_to(reach) }

@@ -41,9 +41,11 @@ test "fast circles climb through every note in turn, and it coasts back down thr
 test "the swing settles at the hand's pace, whichever way and however wide the circles are" {
   pace = each(1.0, -1.4, 2.2, -3.0)
   var player = Player(each(instruments))
-  path = held(circles(pace, 10, radius: each(20.0, 60.0, 120.0)))
-  _ = sung(edit player, path[..7 * ticks_per_second])
-  lately = sung(edit player, path[7 * ticks_per_second..])
+
+  // It's near that pace in five seconds, but may then slip a turn before it falls into step.
+  path = held(circles(pace, 18, radius: each(20.0, 60.0, 120.0)))
+  _ = sung(edit player, path[..15 * ticks_per_second])
+  lately = sung(edit player, path[15 * ticks_per_second..])
 
   // That's within 50 cm/s for the short tube.
   radians_a_second = F64(player.whirl.airspeed) / player.whirl.length()
@@ -189,16 +191,13 @@ fn cord_of(player: Player) -> Cord { player.whirl.cord else panic("she's swingin
 test "a slat that's left hanging stays half wound, and goes on the same way when it's swung again" {
   var player = Player(:slat(each(Slat.all)))
 
-  // She swings it until it has reversed once, and lets it run down.
-  for place in circles(1.0, 20) {
+  // She swings it and lets it run down, until it's left going the opposite way from a fresh one. It
+  // sways for over a minute before the air is quite still.
+  for _ in 0..5 {
     if cord_of(player).way == :backward { break }
-    player.tick(place)
+    _ = sung(edit player, held(circles(1.0, 3)) + let_go(120))
   }
 
-  while player.whirl.sound() is not none { player.tick(overhead) }
-
-  // It sways for over a minute before the air is quite still.
-  _ = sung(edit player, let_go(120))
   left = cord_of(player)
   expect left.way == :backward and left.spin == 0 and 0.0 < left.winding().abs() < 1.0
 
@@ -243,6 +242,12 @@ test "an uneven hand can still make three steady turns" {
   }
 
   expect steady_ticks > 3 * ticks_per_second
+}
+
+test "a hand that slows at the ends of an oval isn't taken to have stopped" {
+  var player = Player(:tube(:short))
+  ovals = circles(1.4, 10).map(place => Vector { x: place.x, y: (place.y + overhead.y) / 2.0 })
+  expect sung(edit player, held(ovals)) == [0, 2] and player.streak.is_steady()
 }
 
 test "no pointer can pull her hand far out of reach" (jumps: List<(i16, i16, u8)>) {
