@@ -77,6 +77,14 @@ test "the swing builds at the same speed, whatever the screen's frame rate" {
   expect shown == [F64(player.whirl.airspeed / 10) / 10.0]
 }
 
+test "a turn a second gives the lowest note on a slow screen" {
+  set_time_limit(120s)
+  tab = open_page()
+  press(tab)
+  circle(tab, 1.0, 5, frame_rate: 12)
+  expect rung(tab) == "C4"
+}
+
 test "a hidden tab is paused, and doesn't make up the time when it's shown again" {
   set_time_limit(120s)
   tab = open_page()

@@ -6,8 +6,6 @@ import ./vector { Vector, heading }
 
 pub const field = css("#field")
 
-const moves_per_second = 25
-
 // Fewer frames make a long test quicker, and the swing's ticks don't depend on them.
 pub fn open_page() -> BrowserTab {
   tab = open_tab("/")
@@ -16,18 +14,24 @@ pub fn open_page() -> BrowserTab {
 }
 
 pub fn press(tab: BrowserTab, center: Vector = overhead) {
-  tab.set_frame_rate(moves_per_second)
   tab.point_at(field, center.x + 55.0, center.y)
   tab.pointer_down()
 }
 
-// Draws whole clockwise circles, at this many a second.
-pub fn circle(tab: BrowserTab, pace: F64, turns: Int, center: Vector = overhead) {
-  moves = (F64(turns * moves_per_second) / pace).round().to_int_clamped()
+// Draws whole clockwise circles, at this many a second. A browser reports one move in each frame.
+pub fn circle(
+  tab: BrowserTab,
+  pace: F64,
+  turns: Int,
+  center: Vector = overhead,
+  frame_rate: Int = 25,
+) {
+  tab.set_frame_rate(frame_rate)
+  moves = (F64(turns * frame_rate) / pace).round().to_int_clamped()
   for move in 1..=moves {
     place = center + heading(tau * F64(turns * move) / F64(moves)) * 55.0
     tab.point_at(field, place.x, place.y)
-    wait(1s / moves_per_second)
+    wait(1s / frame_rate)
   }
 }
 
