@@ -1,3 +1,4 @@
+import math { tau }
 import test_tabs { BrowserTab, becomes_true, css, open_blank_tab, role, wait }
 import ./control { Control, Stirrer }
 import ./gestures { aim_for, circle, field, numbers_in, open_page, press, text_of }
@@ -77,12 +78,16 @@ test "the swing builds at the same speed, whatever the screen's frame rate" {
   expect shown == [F64(player.whirl.airspeed / 10) / 10.0]
 }
 
-test "a turn a second gives the lowest note on a slow screen" {
-  set_time_limit(120s)
+test "the pointer's pace gives the same note, whatever the screen's frame rate" {
+  set_time_limit(300s)
+  (frame_rate, pace, turns) = each((12, 1.0, 5), (15, 1.8, 8), (18, 2.2, 9))
   tab = open_page()
   press(tab)
-  circle(tab, 1.0, 5, frame_rate: 12)
-  expect rung(tab) == "C4"
+  circle(tab, pace, turns, frame_rate: frame_rate)
+
+  // The tip of the short tube is 130 cm out, and each 330 cm/s of its speed is a harmonic.
+  harmonic = (pace * tau * 130.0 / 330.0).floor().to_int_clamped()
+  expect text_of(tab, "#sound") == "Harmonic {harmonic} · {harmonic * 132} Hz"
 }
 
 test "a hidden tab is paused, and doesn't make up the time when it's shown again" {
