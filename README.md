@@ -33,8 +33,9 @@ It's written in Stet, whose pages are experimental. It has been tried only in Ch
   at least half strength, a growl has its own cord's frequency, and a silent swing or an empty hand
   has no voice. The synthesizer keeps a tone for each voice that it's given, and marks every other
   to fade.
-- *Only tested:* that the airspeed follows the swing, that the samples have these frequencies and
-  fade to nothing, and that the page sends the mix to the synthesizer and on to the speakers.
+- *Only tested:* that the airspeed follows the pointer's pace, at 15 frames a second or more, that
+  the samples have these frequencies and fade to nothing, and that the page sends the mix to the
+  synthesizer and on to the speakers.
 
 **A slat reverses its spin only after its cord winds up.**
 

@@ -11,17 +11,30 @@ const stir_radius = 45.0
 const slat_step = 350
 
 // A pointer that's down. If it strays beyond her reach it drags `offset` along, so that circles
-// drawn anywhere on the picture swing the instrument.
-pub type Grasp { pub readonly pointer_id: Int, pub readonly target: Vector, offset: Vector }
+// drawn anywhere on the picture swing the instrument. `target` is on its way to `reported`.
+pub type Grasp {
+  pub readonly pointer_id: Int,
+  pub readonly target: Vector,
+  reported: Vector,
+  offset: Vector,
+}
 
 pub fn Grasp.new(pointer_id: Int, place: Vector) -> Grasp {
   target = within_reach(place)
-  Grasp { pointer_id, target, offset: target - place }
+  Grasp { pointer_id, target, reported: target, offset: target - place }
 }
 
 pub fn Grasp.move_to(edit self, place: Vector) {
-  @target = within_reach(place + @offset)
-  @offset = @target - place
+  @reported = within_reach(place + @offset)
+  @offset = @reported - place
+}
+
+// A pointer is reported only once in a frame, so its move is spread over the frame's ticks. On a
+// slow screen, jumps would jerk her hand about, and it would feel less of the circle.
+pub fn Grasp.tick(edit self, ticks_left: Int) {
+  require ticks_left >= 1
+
+  @target += (@reported - @target) * (1.0 / F64(ticks_left))
 }
 
 // The keys stir for someone who has no pointer. They only move the hand, so the swing still has to
@@ -53,8 +66,13 @@ pub fn Control.slow_down(edit self) {
   }
 }
 
-pub fn Control.tick(edit self, instrument: Instrument) {
-  if edit self is :keys(stirrer) { stirrer.angle += stirrer.rate(instrument) * tick_seconds }
+// `ticks_left` is how many ticks the frame still has, counting this one.
+pub fn Control.tick(edit self, instrument: Instrument, ticks_left: Int = 1) {
+  match edit self {
+    :resting => {}
+    :pointer(grasp) => grasp.tick(ticks_left)
+    :keys(stirrer) => stirrer.angle += stirrer.rate(instrument) * tick_seconds
+  }
 }
 
 pub fn Control.target(self) -> Vector? {

@@ -32,15 +32,14 @@ task run {
     now = await Window.next_frame()
     ticks_due += min(now - last_frame, longest_frame_ms) * F64(ticks_per_second) / 1000.0
     last_frame = now
-    while ticks_due >= 1.0 {
-      tick()
-      ticks_due -= 1.0
-    }
+    ticks = ticks_due.floor().to_int_clamped()
+    ticks_due -= F64(ticks)
+    for ticks_left in reverse 1..=ticks { tick(ticks_left) }
   }
 }
 
-fn tick() {
-  @control.tick(@instrument)
+fn tick(ticks_left: Int) {
+  @control.tick(@instrument, ticks_left: ticks_left)
   @band.tick(@control.target())
   @ticks_since_sample = (@ticks_since_sample + 1) % ticks_per_sample
   if @ticks_since_sample == 0 { @trail.add(@mix) }

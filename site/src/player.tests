@@ -1,5 +1,5 @@
 import math { tau }
-import ./air { ticks_per_second }
+import ./air { tick_seconds, ticks_per_second }
 import ./control { Grasp }
 import ./hand { overhead, reach }
 import ./instrument { instruments }
@@ -31,6 +31,20 @@ fn sung(edit player: Player, path: [Vector?]) -> List<Int> {
 fn held(path: [Vector]) -> List<Vector?> { path.map(place => some(place)) }
 fn let_go(seconds: Int) -> List<Vector?> { List.filled(seconds * ticks_per_second, none) }
 
+// Where her hand is wanted at each tick, for a pointer that's at one of these places in each frame.
+fn grasped(places: [Vector], ticks_per_frame: Int) -> List<Vector?> {
+  var grasp = Grasp(1, places[0]), path = List<Vector?>()
+  for place in places {
+    grasp.move_to(place)
+    for ticks_left in reverse 1..=ticks_per_frame {
+      grasp.tick(ticks_left)
+      path.push(grasp.target)
+    }
+  }
+
+  path
+}
+
 test "fast circles climb through every note in turn, and it coasts back down through them" {
   var player = Player(:tube(each(Tube.all)))
   expect sung(edit player, held(circles(3.6, 6))) == [0, 2, 3, 4, 5, 6, 7, 8]
@@ -55,6 +69,20 @@ test "the swing settles at the hand's pace, whichever way and however wide the c
   // This pace puts the long tube on the edge between two notes, and a broken note isn't steady.
   is_on_an_edge = player.whirl.instrument == :tube(:long) and pace == -1.4
   expect player.streak.is_steady() == not (is_on_an_edge and lately.size > 1)
+}
+
+test "every note can be held with a pointer, at any frame rate from 15 up" {
+  (tube, harmonic_wanted) = (each(Tube.all), each(2..=8))
+  radians_a_second = (F64(harmonic_wanted) + 0.5) * F64(tube.step) / F64(tube.centimeters)
+  for ticks_per_frame in 1..=ticks_per_second / 15 {
+    places = List.filled_by(8 * ticks_per_second / ticks_per_frame, frame => {
+      overhead + heading(radians_a_second * F64(frame * ticks_per_frame) * tick_seconds) * 55.0
+    })
+
+    var player = Player(:tube(tube))
+    _ = sung(edit player, grasped(places, ticks_per_frame))
+    expect harmonic(player) == harmonic_wanted and player.streak.is_steady()
+  }
 }
 
 // Moves the pointer for one second of a swing that starts from rest. Nothing may sound in the first
@@ -121,15 +149,9 @@ test "a flick that curves makes no sound" {
 fn in_picture(x: i8, y: i8) -> Vector { overhead + Vector { x: 4.0 * F64(x), y: 2.5 * F64(y) } }
 
 test "nothing that she does in a third of a second makes a sound" (moves: [(i8, i8); 10]) {
-  places = moves.map(((x, y)) => in_picture(x, y))
-  var grasp = Grasp(1, places[0]), path = List<Vector?>()
-  for place in places {
-    grasp.move_to(place)
-    path.extend(List.filled(ticks_per_second / 30, some(grasp.target)))
-  }
-
+  path = grasped(moves.map(((x, y)) => in_picture(x, y)), ticks_per_second / 30)
   for instrument in instruments {
-    for rest in [some(grasp.target), none] {
+    for rest in [path[path.size - 1], none] {
       var player = Player(instrument)
       expect sung(edit player, path + List.filled(3 * ticks_per_second, rest)) == [0]
     }
