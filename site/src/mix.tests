@@ -50,3 +50,22 @@ test "each friend is heard on the side where she stands" {
   expect mei.hertz == 528.0 and mei.left.loudness > mei.right.loudness
   expect otto.hertz == 660.0 and otto.right.loudness > otto.left.loudness
 }
+
+// Where a friend's tip is drawn.
+fn tip_of(band: Band, friend: Friend, layout: Layout) -> Vector {
+  part = band.part_of(friend) else panic("she's swinging")
+  held = held_end(part, feet_of(friend, layout))
+  held.place + part.whirl.tip() * held.scale
+}
+
+test "a tube that's thrown to the right is flat in the left ear while its tip is leaving" {
+  var band = Band(:tube(:short))
+  for _ in Friend.all { stack(edit band, :tube(:short), 1.0) }
+  for _ in 0..240 {
+    before = (tip_of(band, :otto, :wide) - Ear.left.place()).length()
+    band.tick(none)
+    after = (tip_of(band, :otto, :wide) - Ear.left.place()).length()
+    voice = mix_of(band, :wide).voices[4] else panic("Otto has a voice")
+    if after > before + 0.5 { expect voice.left.cents() < 0.0 }
+  }
+}
