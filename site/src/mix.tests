@@ -1,5 +1,10 @@
+import math { tau }
+import ./air { tick_seconds, ticks_per_second }
 import ./band { rest, stack, stir }
+import ./hand { overhead }
+import ./instrument { instruments }
 import ./stirring { circles }
+import ./vector { heading }
 
 test "nothing is heard until something is swung" {
   expect mix_of(Band(:tube(:long)), :wide).voices.all(voice => voice is none)
@@ -61,11 +66,53 @@ fn tip_of(band: Band, friend: Friend, layout: Layout) -> Vector {
 test "a tube that's thrown to the right is flat in the left ear while its tip is leaving" {
   var band = Band(:tube(:short))
   for _ in Friend.all { stack(edit band, :tube(:short), 1.0) }
-  for _ in 0..240 {
+  for _ in 0..ticks_per_second {
     before = (tip_of(band, :otto, :wide) - Ear.left.place()).length()
     band.tick(none)
     after = (tip_of(band, :otto, :wide) - Ear.left.place()).length()
     voice = mix_of(band, :wide).voices[4] else panic("Otto has a voice")
     if after > before + 0.5 { expect voice.left.cents() < 0.0 }
+  }
+}
+
+// Where each voice's tip is drawn, in the order of the mix.
+fn drawn_tips(band: Band, layout: Layout) -> List<Vector?> {
+  var tips: List<Vector?> = [band.player.hand.position + band.player.whirl.tip()]
+  for friend in Friend.all {
+    tips.push(if band.part_of(friend) is none { none } else { tip_of(band, friend, layout) })
+  }
+
+  tips
+}
+
+test "every voice is heard as its drawn tip moves, whether it's held, thrown, kept or stopped" {
+  set_time_limit(120s)
+  (layout, pace) = (each(Layout.all), each(1.0, -2.2))
+  var band = Band(each(instruments)), tips = List<List<Vector?>>(), mixes = List<Mix>()
+
+  // She hands over every seven seconds, and then stops everyone.
+  for tick in 1..=31 * ticks_per_second {
+    band.tick(overhead + heading(tau * pace * F64(tick) * tick_seconds) * 55.0)
+    tips.push(drawn_tips(band, layout))
+    mixes.push(mix_of(band, layout))
+    if tick % (7 * ticks_per_second) == 0 { expect band.hand_over() succeeds }
+    if tick == 29 * ticks_per_second {
+      for friend in Friend.all { band.stop(friend) }
+    }
+  }
+
+  for tick in 1..tips.size - 1 {
+    for owner, slot in mixes[tick].voices {
+      // A handover puts a fresh instrument in her hand, so her tip jumps.
+      if owner == 0 and (tick + 1) % (7 * ticks_per_second) == 0 { continue }
+      (some(voice), some(before), some(now), some(after)) =
+        (slot, tips[tick - 1][owner], tips[tick][owner], tips[tick + 1][owner]) else continue
+      for ear in Ear.all {
+        (heard, seen) =
+          (voice.heard_by(ear), ear.hears(now, (after - before) * (0.5 / tick_seconds)))
+        expect heard.cents().is_near(seen.cents(), 0.5)
+        expect heard.loudness.is_near(seen.loudness, 1e-9)
+      }
+    }
   }
 }
