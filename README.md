@@ -67,8 +67,9 @@ another.
 - *Proved:* given a tip's place and velocity, an ear hears it sharp if it's nearing and flat if it's
   leaving, though the very slightest drift may round to in tune. That covers tips up to 100 m away
   and 10 km/s.
-- *Only tested:* that the place and the velocity are those of the tip that's drawn, the size of the
-  waver, the loudness in each ear, and that each ear has its own channel at the speakers.
+- *Only tested:* that the place and the velocity are those of the tip that's drawn, whoever has it
+  and while it's thrown, the size of the waver, the loudness in each ear, and that each ear has its
+  own channel at the speakers.
 
 **Momentum has to be built.**
 

@@ -4,7 +4,7 @@ import ./ears { Ear, Heard }
 import ./instrument { Sound }
 import ./layout { Layout }
 import ./notes { Note }
-import ./placing { Spot, feet_of, held_end }
+import ./placing { Spot, carried_velocity, feet_of, held_end }
 import ./vector { Vector }
 import ./whirl { Whirl }
 
@@ -49,14 +49,16 @@ pub fn mix_of(band: Band, layout: Layout) -> Mix {
     voice_of(band.player.whirl, Spot { place: hand.position, scale: 1.0 }, hand.velocity)
   for friend in Friend.all {
     part = band.part_of(friend) else continue
+    feet = feet_of(friend, layout)
     mix.voices[1 + Int(friend)] =
-      voice_of(part.whirl, held_end(part, feet_of(friend, layout)), Vector {})
+      voice_of(part.whirl, held_end(part, feet), carried_velocity(part, feet))
   }
 
   mix
 }
 
-fn voice_of(whirl: Whirl, held: Spot, hand_velocity: Vector) -> Voice? {
+// `carried` is the tip's velocity apart from its whirling.
+fn voice_of(whirl: Whirl, held: Spot, carried: Vector) -> Voice? {
   claim is_voice_of(result, whirl)
 
   sound = try whirl.sound()
@@ -66,7 +68,7 @@ fn voice_of(whirl: Whirl, held: Spot, hand_velocity: Vector) -> Voice? {
   }
 
   tip = held.place + whirl.tip() * held.scale
-  velocity = hand_velocity + whirl.tip_velocity() * held.scale
+  velocity = carried + whirl.tip_velocity() * held.scale
   Voice {
     sound,
     hertz,

@@ -87,7 +87,7 @@ fn drawn_tips(band: Band, layout: Layout) -> List<Vector?> {
 
 test "every voice is heard as its drawn tip moves, whether it's held, thrown, kept or stopped" {
   set_time_limit(120s)
-  (layout, pace) = (each(Layout.all), each(1.0, -2.2))
+  (layout, pace) = (each(Layout.all), each(1.0, -3.5))
   var band = Band(each(instruments)), tips = List<List<Vector?>>(), mixes = List<Mix>()
 
   // She hands over every seven seconds, and then stops everyone.
@@ -110,7 +110,10 @@ test "every voice is heard as its drawn tip moves, whether it's held, thrown, ke
       for ear in Ear.all {
         (heard, seen) =
           (voice.heard_by(ear), ear.hears(now, (after - before) * (0.5 / tick_seconds)))
-        expect heard.cents().is_near(seen.cents(), 0.5)
+
+        // Her hand's velocity is that of its last step, and so half a tick old. In circles of 55 cm
+        // at 3.5 turns a second, that's worth up to a cent.
+        expect heard.cents().is_near(seen.cents(), if owner == 0 { 1.0 } else { 0.2 })
         expect heard.loudness.is_near(seen.loudness, 1e-9)
       }
     }

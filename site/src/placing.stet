@@ -28,20 +28,29 @@ pub table feet_of(friend: Friend, layout: Layout) -> Spot {
   :otto | :tall => spot(172.0, -112.0, 0.86)
 }
 
-// A friend's hand, measured from her feet in her own drawing. It leads the swing by a little.
-pub fn raised_hand(part: Part) -> Vector {
-  Vector { x: 20.0, y: -112.0 } + heading(part.whirl.angle + 0.6 * part.whirl.rate.sign()) * 6.0
+// A friend's hand `seconds` from now, measured from her feet in her own drawing. It leads the swing
+// by a little.
+pub fn raised_hand(part: Part, seconds: F64 = 0.0) -> Vector {
+  angle = part.whirl.angle + part.whirl.rate * seconds
+  Vector { x: 20.0, y: -112.0 } + heading(angle + 0.6 * part.whirl.rate.sign()) * 6.0
 }
 
-// Where the held end of a friend's instrument is. It flies to her in an arc, and shrinks as it
-// goes.
-pub fn held_end(part: Part, feet: Spot) -> Spot {
-  time = min(F64(part.ticks) * tick_seconds / flight_seconds, 1.0)
+// Where the held end of a friend's instrument is, `seconds` from now. It flies to her in an arc, and
+// shrinks as it goes.
+pub fn held_end(part: Part, feet: Spot, seconds: F64 = 0.0) -> Spot {
+  time = min((F64(part.ticks) * tick_seconds + seconds) / flight_seconds, 1.0)
   along = time * time * (3.0 - 2.0 * time)
-  hand = feet.place + raised_hand(part) * feet.scale
+  hand = feet.place + raised_hand(part, seconds: seconds) * feet.scale
   lift = Vector { y: -flight_height * (along * pi).sin() }
   Spot {
     place: part.thrown_from + (hand - part.thrown_from) * along + lift,
     scale: 1.0 + (instrument_scale * feet.scale - 1.0) * along,
   }
+}
+
+// How fast the flight and her hand carry the tip along, on top of its own whirling.
+pub fn carried_velocity(part: Part, feet: Spot) -> Vector {
+  moment = 1e-4
+  (now, soon) = (held_end(part, feet), held_end(part, feet, seconds: moment))
+  (soon.place - now.place + part.whirl.tip() * (soon.scale - now.scale)) * (1.0 / moment)
 }
