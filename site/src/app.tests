@@ -230,6 +230,20 @@ test "the page fits a phone either way up, and the pointer still lands where it 
   expect hand(tab)[0].is_near(70.0, 2.0) and hand(tab)[1].is_near(-60.0, 2.0)
 }
 
+test "her hand comes back after the window has been too short for the picture" {
+  tab = open_page()
+  press(tab)
+  tab.resize(320, 100)
+  wait(200ms)
+  expect tab.bounding_box(field).height == 0.0
+  tab.point_at(css(".coach"), 20.0, 5.0)
+  wait(200ms)
+  tab.resize(1000, 700)
+  tab.pointer_up()
+  wait(3s)
+  expect hand(tab) == [134.0, -100.0]
+}
+
 test "a tube's tooltip lists its notes" {
   tab = open_page()
   tab.hover("Middle tube")
