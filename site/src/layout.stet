@@ -18,14 +18,19 @@ pub fn Layout.top(self) -> F64 { bottom - @height }
 pub fn Layout.view_box(self) -> Text { "{-@width / 2.0} {@top()} {@width} {@height}" }
 
 spec fn is_on_a_screen(pixels: Vector) -> Bool { pixels.x.abs() <= 1e6 and pixels.y.abs() <= 1e6 }
-spec fn is_finite(place: Vector) -> Bool { place.x.is_finite() and place.y.is_finite() }
 
 // The place in the picture that's under a pixel of its element. The picture is as large as will
-// fit, and is centered on the element's bottom edge.
-pub fn Layout.place_at(self, pixel: Vector, size: Vector) -> Vector {
+// fit, and is centered on the element's bottom edge. A very short window has no picture at all.
+pub fn Layout.place_at(self, pixel: Vector, size: Vector) -> Vector? {
   // Her hand would never come back from a place that isn't a number.
-  claim if is_on_a_screen(pixel) and is_on_a_screen(size) { is_finite(result) }
+  claim if is_on_a_screen(pixel) and is_on_a_screen(size) {
+    match result {
+      some(place) => place.x.is_finite() and place.y.is_finite()
+      none => size.x < 1.0 or size.y < 1.0
+    }
+  }
 
+  if size.x < 1.0 or size.y < 1.0 { return none }
   scale = min(size.x / @width, size.y / @height)
   Vector { x: (pixel.x - size.x / 2.0) / scale, y: bottom - (size.y - pixel.y) / scale }
 }

@@ -8,7 +8,7 @@ import ./ring { Ring }
 import ./scenery { Scenery }
 import ./sky { Sky }
 
-fn place_of(event: PointerEvent) -> Vector {
+fn place_of(event: PointerEvent) -> Vector? {
   play.layout.place_at(
     Vector { x: event.x, y: event.y },
     Vector { x: event.width, y: event.height },
@@ -25,8 +25,8 @@ pub view Stage() {
       preserveAspectRatio="xMidYMax"
       role="group"
       aria-label="A hillside at sunset"
-      on.pointerdown={if event.button == 0 { play.grab(event.id, place_of(event)) }}
-      on.pointermove={play.drag(event.id, place_of(event))}
+      on.pointerdown={if event.button == 0 and place_of(event) is some(place) { play.grab(event.id, place) }}
+      on.pointermove={if place_of(event) is some(place) { play.drag(event.id, place) }}
       on.pointerup={play.let_go(event.id)}
       on.contextmenu={event.prevent_default()}
       on.pointercancel={play.drop(event.id)}
