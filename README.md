@@ -87,8 +87,8 @@ No claim covers what's drawn, the chord book, the frame loop, or the rest of the
 pointer and the keys. Page tests play those and read back the gauges, tags and ribbons. Two scripts
 listen to the built page in real time. test/speakers.mjs hears a note, both slats, Mute and a hidden
 tab. test/ears.mjs hears the sound wheel and waver with the drawn tip, and all five voices at once,
-with each friend on her own side. Nothing checks the echo's length, what a browser with no audio
-shows, or that it sounds pleasant.
+with each friend on her own side. A third, test/no_audio.mjs, checks that a browser with no audio
+says so and can still be played. Nothing checks the echo's length, or that it sounds pleasant.
 
 ## Choices where the brief is silent
 

@@ -35,8 +35,8 @@ pub fn raised_hand(part: Part, seconds: F64 = 0.0) -> Vector {
   Vector { x: 20.0, y: -112.0 } + heading(angle + 0.6 * part.whirl.rate.sign()) * 6.0
 }
 
-// Where the held end of a friend's instrument is, `seconds` from now. It flies to her in an arc, and
-// shrinks as it goes.
+// Where the held end of a friend's instrument is, `seconds` from now. It flies to her in an arc,
+// and shrinks as it goes.
 pub fn held_end(part: Part, feet: Spot, seconds: F64 = 0.0) -> Spot {
   time = min((F64(part.ticks) * tick_seconds + seconds) / flight_seconds, 1.0)
   along = time * time * (3.0 - 2.0 * time)

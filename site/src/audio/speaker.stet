@@ -30,7 +30,11 @@ pub fn wake() {
     return
   }
 
-  context = @audio else AudioContext()
+  context = @audio else (AudioContext() catch _ {
+    @status = :unavailable
+    return
+  })
+
   @audio = context
   @status = status_of(context)
   resume(context)

@@ -25,7 +25,9 @@ pub view Stage() {
       preserveAspectRatio="xMidYMax"
       role="group"
       aria-label="A hillside at sunset"
-      on.pointerdown={if event.button == 0 and place_of(event) is some(place) { play.grab(event.id, place) }}
+      on.pointerdown={
+        if event.button == 0 and place_of(event) is some(place) { play.grab(event.id, place) }
+      }
       on.pointermove={if place_of(event) is some(place) { play.drag(event.id, place) }}
       on.pointerup={play.let_go(event.id)}
       on.contextmenu={event.prevent_default()}
