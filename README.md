@@ -73,7 +73,7 @@ another.
 
 **Momentum has to be built.**
 
-- *Proved:* whatever she picks up starts with no airspeed.
+- *Proved:* whatever she picks up, or gets after a handover, starts motionless and with no airspeed.
 - *Only tested,* with all five instruments: a flick (any gesture of up to a third of a second), a
   straight shake and slow circles make no sound. A pointer that stops leaves the swing to coast.
   However wildly she stirs, the first half second is silent, and the first second reaches no more

@@ -83,9 +83,9 @@ pub fn Band.hand_over(edit self) -> Friend {
     }
   }
 
-  // The same three turns can't be spent twice.
+  // The same three turns can't be spent twice, and nor can their momentum.
   claim if succeeds {
-    @player.streak.turns.is_empty() and @player.whirl.sound() is none
+    @player.streak.turns.is_empty() and @player.whirl.sound() is none and @player.whirl.is_at_rest()
   }
 
   if @player.whirl.sound() is none { fail Refusal.silent }
@@ -111,7 +111,7 @@ pub fn Band.stop(edit self, friend: Friend) {
 pub fn Band.pick_up(edit self, instrument: Instrument) {
   claim every friend: Friend { @kept_by(friend) == old @kept_by(friend) }
   claim identical(@parts, old @parts)
-  claim @player.whirl.instrument == instrument and @player.whirl.airspeed == 0
+  claim @player.whirl.instrument == instrument and @player.whirl.is_at_rest()
 
   @player.pick_up(instrument)
 }

@@ -48,8 +48,10 @@ pub spec fn Whirl.follows(self, before: Whirl) -> Bool {
     and if before.cord is some(was) { @cord is some(cord) and is_one_tick(was, cord, @airspeed) }
 }
 
+pub spec fn Whirl.is_at_rest(self) -> Bool { @airspeed == 0 and @flow == 0.0 and @rate == 0.0 }
+
 pub fn Whirl.new(instrument: Instrument) -> Whirl {
-  claim result.instrument == instrument and result.airspeed == 0
+  claim result.instrument == instrument and result.is_at_rest()
   claim if result.cord is some(cord) { cord.twist == 0 and cord.spin == 0 }
 
   Whirl { instrument, cord: if instrument is :slat(slat) { Cord(slat) } else { none } }
