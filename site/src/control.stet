@@ -67,7 +67,7 @@ pub fn Control.slow_down(edit self) {
 }
 
 // `ticks_left` is how many ticks the frame still has, counting this one.
-pub fn Control.tick(edit self, instrument: Instrument, ticks_left: Int = 1) {
+pub fn Control.tick(edit self, instrument: Instrument, ticks_left: Int) {
   match edit self {
     :resting => {}
     :pointer(grasp) => grasp.tick(ticks_left)

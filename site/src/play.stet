@@ -39,7 +39,7 @@ task run {
 }
 
 fn tick(ticks_left: Int) {
-  @control.tick(@instrument, ticks_left: ticks_left)
+  @control.tick(@instrument, ticks_left)
   @band.tick(@control.target())
   @ticks_since_sample = (@ticks_since_sample + 1) % ticks_per_sample
   if @ticks_since_sample == 0 { @trail.add(@mix) }
