@@ -12,6 +12,18 @@ It's written in Stet, whose pages are experimental. It has been tried only in Ch
     stet test --scripts     # runs the tests, many of which need Chromium
     stet release            # writes the site to site/dist, to serve over https
 
+## Open questions
+
+- **Is the Bull too easy?** It shares the Hornet's threshold on a longer cord, so it growls from
+  about 0.4 turns a second, and can be handed over at 0.6, where the other four are still silent.
+  Each slat could have its own threshold.
+- **May she speed up just before a handover?** After three steady turns, the turn under way can be
+  any amount faster, as long as the sound is unbroken. A tube stays on its note, but a friend can be
+  given a slat that's half as fast again as those turns were. The handover could be refused then, or
+  the friend could take the steady pace.
+- **Should a held key repeat?** It does, so holding ↑ runs up to the top note, and holding H follows
+  a handover with "There's nothing to hand over until it sounds."
+
 ## How to play
 
 - **Press and hold on the picture, and draw circles.** Their pace matters more than their size.
