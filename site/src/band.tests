@@ -1,6 +1,7 @@
 import ./air { ticks_per_second }
+import ./instrument { instruments }
 import ./notes { Note }
-import ./stirring { circles }
+import ./stirring { change_of_pace, circles }
 
 pub fn stir(edit band: Band, pace: F64, seconds: Int) {
   for place in circles(pace, seconds) { band.tick(place) }
@@ -67,4 +68,48 @@ test "a friend's slat goes on winding up and reversing" {
   }
 
   expect reversals >= 3
+}
+
+// Swings steadily for ten seconds and `late` ticks more, and then at `pace` until `is_over`.
+fn lurch(instrument: Instrument, late: Int, pace: F64, is_over: fn(Int) -> Bool) -> Band {
+  change = 10 * ticks_per_second + late
+  var band = Band(instrument)
+  for tick, place in change_of_pace(change, pace) {
+    if tick == change { expect band.can_hand_over() }
+    if tick >= change and is_over(band.player.whirl.airspeed) { break }
+    band.tick(place)
+  }
+
+  band
+}
+
+test "a Hornet that has lurched up to 11.5 m/s is refused, wherever in a turn it began" {
+  for late in 0..ticks_per_second {
+    var band = lurch(:slat(:hornet), late, 3.0, airspeed => airspeed >= 1150)
+    expect band.hand_over() fails Refusal.unsteady(0)
+  }
+}
+
+test "a Bull that's braked to 8.5 m/s is refused, wherever in a turn it began" {
+  for late in 0..ticks_per_second {
+    var band = lurch(:slat(:bull), late, -2.0, airspeed => airspeed <= 850)
+    expect band.hand_over() fails Refusal.unsteady(0)
+  }
+}
+
+test "a Hornet that keeps its new pace is steady again" {
+  for late in 0..ticks_per_second {
+    var band = lurch(:slat(:hornet), late, 3.0, _ => false)
+    expect band.hand_over() == :ines and band.kept_by(:ines) == Sound.growl(:hornet)
+  }
+}
+
+test "a pause of a quarter of a second before she lets go isn't a lurch" {
+  instrument = each(instruments)
+  for late in 0..ticks_per_second by 4 {
+    pause = 10 * ticks_per_second + late
+    var band = Band(instrument)
+    for place in change_of_pace(pause, 0.0)[..pause + ticks_per_second / 4] { band.tick(place) }
+    expect band.hand_over() == :ines
+  }
 }

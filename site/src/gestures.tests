@@ -35,6 +35,19 @@ pub fn circle(
   }
 }
 
+// Goes on from whole circles at another pace, until `is_over`. That has to come within ten seconds.
+pub fn circle_until(tab: BrowserTab, pace: F64, is_over: fn() -> Bool) {
+  tab.set_frame_rate(25)
+  for move in 1..=250 {
+    place = overhead + heading(tau * pace * F64(move) / 25.0) * 55.0
+    tab.point_at(field, place.x, place.y)
+    wait(1s / 25)
+    if is_over() { return }
+  }
+
+  panic("ten seconds of circles weren't enough")
+}
+
 // The numbers in an attribute such as "translate(3 -4.5)".
 pub fn numbers_in(tab: BrowserTab, selector: Str, attribute: Str) -> List<F64> {
   text = tab.attribute(css(selector), attribute) else panic("{selector} has no {attribute}")
@@ -49,6 +62,13 @@ pub fn aim_for(tab: BrowserTab, harmonic: Int) {
 pub fn text_of(tab: BrowserTab, selector: Str) -> Text { tab.texts(css(selector)).join(" | ") }
 
 pub fn coach(tab: BrowserTab) -> Text { text_of(tab, ".coach") }
+
+// The gauge's airspeed, in meters a second.
+pub fn airspeed(tab: BrowserTab) -> F64 {
+  text_of(tab, "#airspeed").words().list().filter_map(word => word.to_float())[0]
+}
+
+pub fn is_green(tab: BrowserTab) -> Bool { tab.count(css(".ring.ready")) == 1 }
 
 // What each friend who is swinging has on her tag.
 pub fn kept(tab: BrowserTab) -> List<Text> { tab.texts(css(".stop")) }

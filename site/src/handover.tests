@@ -1,6 +1,7 @@
 import test_tabs { BrowserTab, becomes_true, css, wait }
 import ./gestures {
-  aim_for, circle, coach, field, kept, numbers_in, open_page, press, stack, text_of,
+  aim_for, airspeed, circle, circle_until, coach, field, is_green, kept, numbers_in, open_page,
+  press, stack, text_of,
 }
 
 with test_tabs
@@ -70,6 +71,47 @@ test "letting go hands over only a steady swing" {
   expect coach(tab) == "Steady! Let go and Ines will take it."
   tab.pointer_up()
   expect kept(tab) == ["G4"]
+}
+
+test "letting go of a slat that has lurched or been braked gets a no" {
+  set_time_limit(120s)
+  (slat, level, pace, limit) = each(("Hornet", 2, 3.0, 11.5), ("Bull", 3, -2.0, 8.5))
+  tab = open_page()
+
+  // The keys bring it to about a turn a second in fewer steps than a pointer would.
+  tab.click(slat)
+  aim_for(tab, level)
+  wait(10500ms)
+  press(tab)
+  expect is_green(tab)
+  circle_until(tab, pace, () => if pace > 0.0 {
+    airspeed(tab) >= limit
+  } else {
+    airspeed(tab) <= limit
+  })
+
+  expect not is_green(tab) and text_of(tab, "#sound").starts_with("Growling")
+  tab.pointer_up()
+  expect coach(tab) == "Not yet! That was 0 of 3 steady turns." and kept(tab).is_empty()
+}
+
+test "H gets a no after a lurch by the keys, and a yes once the new pace is steady" {
+  set_time_limit(120s)
+  tab = open_page()
+  tab.click("Hornet")
+  aim_for(tab, 2)
+  wait(10500ms)
+  expect is_green(tab)
+  for _ in 0..5 { tab.press("up") }
+  expect becomes_true(2s, () => airspeed(tab) >= 11.5)
+  expect not is_green(tab)
+  tab.press("h")
+  expect coach(tab) == "Not yet! That was 0 of 3 steady turns." and kept(tab).is_empty()
+
+  wait(10s)
+  expect is_green(tab)
+  tab.press("h")
+  expect coach(tab) == "Ines has your growl. Swing another to go with it."
 }
 
 test "a second finger doesn't take the swing, and a touch that's cut short hands nothing over" {

@@ -18,3 +18,12 @@ pub fn circles(pace: F64, seconds: Int, radius: F64 = 55.0, wobble: F64 = 0.0) -
 
   places
 }
+
+// Even circles as wide as the ring: a turn a second for `ticks`, and then ten seconds at `pace`.
+pub fn change_of_pace(ticks: Int, pace: F64) -> List<Vector> {
+  List.filled_by(ticks + 10 * ticks_per_second, tick => {
+    reported = tick - tick % 4
+    turns = (F64(min(reported, ticks)) + pace * F64(max(reported - ticks, 0))) * tick_seconds
+    overhead + heading(tau * turns) * 50.0
+  })
+}
