@@ -1,6 +1,7 @@
 // The player and her friends, and the rule for handing a swing from her to one of them.
 import ./instrument { Instrument, Sound }
 import ./player { Player }
+import ./streak { is_in_range }
 import ./vector { Vector }
 import ./whirl { Whirl }
 
@@ -73,6 +74,11 @@ pub fn Band.hand_over(edit self) -> Friend {
     every other: Friend { other == result or @kept_by(other) == old @kept_by(other) }
   }
 
+  // She isn't left with a pace that the player never held.
+  claim if succeeds {
+    @whirl_of(result) is some(taken) and is_in_range(taken.airspeed, old @player.streak.turns)
+  }
+
   // She takes the swing just as it is, cord and all, and no other friend's swing is touched.
   claim if succeeds {
     every friend: Friend {
@@ -120,7 +126,7 @@ pub fn Band.tick(edit self, target: Vector?) {
   // Time alone never makes a friend start, stop or change her note.
   claim every friend: Friend { @kept_by(friend) == old @kept_by(friend) }
 
-  claim @player.streak == (old @player.streak).after(@player.whirl.sound(), @player.whirl.step())
+  claim @player.streak == (old @player.streak).after(@player.whirl.sound(), @player.whirl.step(), @player.whirl.airspeed)
 
   // Every swing that's still in someone's hand has kept to the slat's rule.
   claim @player.whirl.follows(old @player.whirl)

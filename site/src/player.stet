@@ -1,7 +1,7 @@
 // The player: her hand, what she's swinging, and how steadily.
 import ./hand { Hand }
 import ./instrument { Instrument }
-import ./streak { Streak }
+import ./streak { Streak, is_in_range }
 import ./vector { Vector }
 import ./whirl { Whirl }
 
@@ -12,6 +12,8 @@ pub type Player {
 }
   // The turns that she's credited with were made on the sound that she's making now.
   claim if @streak.course is some(course) { @whirl.sound() == course.sound }
+  // A steady swing is still going at about the airspeed of the turns that made it so.
+  claim if @streak.is_steady() { is_in_range(@whirl.airspeed, @streak.turns) }
 
 pub fn Player.new(instrument: Instrument) -> Player { Player { whirl: Whirl(instrument) } }
 
@@ -29,10 +31,10 @@ pub fn Player.tick(edit self, target: Vector?) {
   // She's credited with no more of a turn than the instrument has just made.
   claim @streak.swept <= old @streak.swept + @whirl.step().abs()
 
-  // Each tick is counted once, with the sound and the direction that the instrument really has.
-  claim @streak == (old @streak).after(@whirl.sound(), @whirl.step())
+  // Each tick is counted once, with the sound, the step and the airspeed that the swing really has.
+  claim @streak == (old @streak).after(@whirl.sound(), @whirl.step(), @whirl.airspeed)
 
   @hand.tick(target)
   @whirl.drive(@hand)
-  @streak.tick(@whirl.sound(), @whirl.step())
+  @streak.tick(@whirl.sound(), @whirl.step(), @whirl.airspeed)
 }

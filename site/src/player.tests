@@ -243,7 +243,7 @@ test "three counted turns are three whole turns of the instrument as it's drawn"
     if player.streak.is_steady() { break }
   }
 
-  radians = moves[moves.size - player.streak.turns.sum()..].sum()
+  radians = moves[moves.size - player.streak.turns.sum(turn => turn.ticks)..].sum()
   expect player.streak.is_steady() and (radians / tau).is_near(3.0, 0.01)
 }
 
@@ -253,6 +253,29 @@ test "an even hand is steady within six seconds, and stays so" {
   for tick, place in circles(pace, 12) {
     player.tick(place)
     if tick > 6 * ticks_per_second { expect player.streak.is_steady() }
+  }
+}
+
+test "however her pace changes, a steady swing is within 12% of its last three turns' airspeeds" (
+  changes: [(i8, u8); 6],
+) {
+  for instrument in instruments {
+    var player = Player(instrument), airspeeds = List<Int>(), angle = 0.0
+
+    // She holds a turn a second for seven seconds, and then each pace for up to two.
+    for (pace, ticks) in [(1.0, 7 * ticks_per_second)]
+        + changes.map(((pace, time)) => (F64(pace) / 32.0, 2 * Int(time))) {
+      for _ in 0..ticks {
+        angle += tau * pace * tick_seconds
+        player.tick(overhead + heading(angle) * 50.0)
+        airspeeds.push(player.whirl.airspeed)
+        if not player.streak.is_steady() { continue }
+        end = airspeeds.size - player.streak.under_way.ticks
+        counted = airspeeds[end - player.streak.turns.sum(turn => turn.ticks)..end]
+        expect counted.any(had => 100 * player.whirl.airspeed <= 112 * had)
+        expect counted.any(had => 100 * player.whirl.airspeed >= 88 * had)
+      }
+    }
   }
 }
 

@@ -1,5 +1,6 @@
 // Counts steady turns. Turns are steady if they follow one another the same way around, with one
 // unbroken sound, and none of them takes much longer than another.
+import ./air { Airspeed, top_airspeed }
 import ./instrument { Sound }
 
 pub const turns_needed = 3
@@ -14,24 +15,34 @@ pub type Step = Int where -50_000 <= it <= 50_000
 // What has to stay the same for a streak to go on.
 pub data Course { sound: Sound, is_clockwise: Bool }
 
+// The ticks that a turn took, and the lowest and the highest airspeed that it had in them. The
+// range is empty until its first tick.
+pub data Turn { ticks: Int = 0, lowest: Airspeed = top_airspeed, highest: Airspeed = 0 }
+
+// Whether an airspeed is at most 12% above the highest that these turns had, and at most 12% below
+// their lowest.
+pub spec fn is_in_range(airspeed: Airspeed, turns: [Turn]) -> Bool {
+  (any turn in turns { 100 * airspeed <= 112 * turn.highest })
+    and (any turn in turns { 100 * airspeed >= 88 * turn.lowest })
+}
+
 pub type Streak {
   pub readonly course: Course? = none,
   // The angle that has been swept since the course last changed.
   pub readonly swept: Int = 0,
-  // The ticks that each of the latest steady turns took, with the oldest first.
-  pub readonly turns: List<Int> = [],
-  // The ticks that the turn under way has taken so far.
-  pub readonly ticks: Int = 0,
+  // The latest steady turns, with the oldest first.
+  pub readonly turns: List<Turn> = [],
+  pub readonly under_way: Turn = Turn {},
 }
-  claim @turns.size <= turns_needed and @ticks >= 0
+  claim @turns.size <= turns_needed and @under_way.ticks >= 0
   // Every turn that's counted was really swept on this course.
   claim @turns.size * full_turn <= @swept
   claim if @course is none { @swept == 0 }
   // No counted turn took over 12% longer than another, and nor has the one under way.
   claim every turn in @turns {
-    every other in @turns { 100 * other <= 112 * turn }
+    every other in @turns { 100 * other.ticks <= 112 * turn.ticks }
   }
-  claim every turn in @turns { 100 * @ticks <= 112 * turn }
+  claim every turn in @turns { 100 * @under_way.ticks <= 112 * turn.ticks }
 
 pub fn Streak.new() -> Streak {
   claim result.turns.is_empty() and result.swept == 0
@@ -49,7 +60,7 @@ spec fn keeps_to(course: Course?, sound: Sound?, step: Step) -> Bool {
   sound == held.sound and (if held.is_clockwise { step > 0 } else { step < 0 })
 }
 
-pub fn Streak.tick(edit self, sound: Sound?, step: Step) {
+pub fn Streak.tick(edit self, sound: Sound?, step: Step, airspeed: Airspeed) {
   spec is_on_course = keeps_to(old @course, sound, step)
   spec ends_turn = is_on_course and (old @swept + step.abs()) / full_turn > old @swept / full_turn
 
@@ -60,9 +71,15 @@ pub fn Streak.tick(edit self, sound: Sound?, step: Step) {
     none => sound is none or step == 0
   }
 
-  // A turn is counted only as it ends, and with the time that it really took.
-  claim if ends_turn { @turns.last() == old @ticks + 1 and @ticks == 0 }
-  claim if is_on_course and not ends_turn { @ticks == old @ticks + 1 }
+  // A turn is counted only as it ends, and with the time and the airspeeds that it really had.
+  claim if is_on_course {
+    (if ends_turn { @turns.last() } else { some(@under_way) }) is some(turn)
+      and turn.ticks == old @under_way.ticks + 1
+      and turn.lowest == min(old @under_way.lowest, airspeed)
+      and turn.highest == max(old @under_way.highest, airspeed)
+  }
+
+  claim if ends_turn or not is_on_course { @under_way == Turn {} }
   claim @turns.size <= old @turns.size + (if ends_turn { 1 } else { 0 })
 
   // The turns before it are the latest of those that were already counted, with none skipped.
@@ -75,13 +92,11 @@ pub fn Streak.tick(edit self, sound: Sound?, step: Step) {
   claim if is_on_course and @turns.size < turns_needed {
     kept = @turns.size - (if ends_turn { 1 } else { 0 })
     if kept < old @turns.size {
-      forgotten = (old @turns)[old @turns.size - kept - 1]
-      100 * (old @ticks + 1) > 112 * forgotten
-        or (ends_turn and 100 * forgotten > 112 * (old @ticks + 1))
+      forgotten = (old @turns)[old @turns.size - kept - 1].ticks
+      100 * (old @under_way.ticks + 1) > 112 * forgotten
+        or (ends_turn and 100 * forgotten > 112 * (old @under_way.ticks + 1))
     }
   }
-
-  claim if not is_on_course { @ticks == 0 }
 
   course = course_of(sound, step)
   if course is none or course != @course {
@@ -89,29 +104,36 @@ pub fn Streak.tick(edit self, sound: Sound?, step: Step) {
     return
   }
 
-  ticks = @ticks + 1
+  under_way = @under_way.after(airspeed)
+  ticks = under_way.ticks
   swept = @swept + step.abs()
   if swept / full_turn > @swept / full_turn {
-    var turns =
-      latest_where(@turns, turn => is_near_or_under(ticks, turn) and is_near_or_under(turn, ticks))
+    var turns = latest_where(
+      @turns,
+      turn => is_near_or_under(ticks, turn.ticks) and is_near_or_under(turn.ticks, ticks),
+    )
     if turns.size == turns_needed { _ = turns.remove(0) }
-    turns.push(ticks)
+    turns.push(under_way)
     self = Streak { course, swept, turns }
   } else {
     self = Streak {
       course,
       swept,
-      ticks,
-      turns: latest_where(@turns, turn => is_near_or_under(ticks, turn)),
+      under_way,
+      turns: latest_where(@turns, turn => is_near_or_under(ticks, turn.ticks)),
     }
   }
 }
 
 // The streak one tick later. This lets a claim say what a streak was ticked with.
-pub fn Streak.after(self, sound: Sound?, step: Step) -> Streak {
+pub fn Streak.after(self, sound: Sound?, step: Step, airspeed: Airspeed) -> Streak {
   var later = copy self
-  later.tick(sound, step)
+  later.tick(sound, step, airspeed)
   later
+}
+
+fn Turn.after(self, airspeed: Airspeed) -> Turn {
+  Turn { ticks: @ticks + 1, lowest: min(@lowest, airspeed), highest: max(@highest, airspeed) }
 }
 
 fn course_of(sound: Sound?, step: Step) -> Course? {
@@ -123,7 +145,7 @@ fn is_near_or_under(ticks: Int, other: Int) -> Bool {
 }
 
 // The turns that come after the last one that doesn't fit.
-fn latest_where(turns: [Int], fits: fn(Int) -> Bool) -> List<Int> {
+fn latest_where(turns: [Turn], fits: fn(Turn) -> Bool) -> List<Turn> {
   misfit = turns.find_last_where(turn => not fits(turn)) else return turns
   turns[misfit + 1..]
 }

@@ -2,22 +2,23 @@ import ./notes { Note }
 
 const low_c = Sound.note(Note { tube: :short, harmonic: 2 })
 const low_g = Sound.note(Note { tube: :short, harmonic: 3 })
+const breeze = 800
 
 // Sweeps exactly one clockwise turn in this many ticks.
 fn turn(edit streak: Streak, ticks: Int, sound: Sound? = low_c) {
   for i in 0..ticks {
-    streak.tick(sound, full_turn * (i + 1) / ticks - full_turn * i / ticks)
+    streak.tick(sound, full_turn * (i + 1) / ticks - full_turn * i / ticks, breeze)
   }
 }
 
 fn after(turns: [Int]) -> Streak {
   var streak = Streak()
-  streak.tick(low_c, 1)
+  streak.tick(low_c, 1, breeze)
   for ticks in turns { turn(edit streak, ticks) }
   streak
 }
 
-fn counted(turns: [Int]) -> List<Int> { after(turns).turns }
+fn counted(turns: [Int]) -> List<Int> { after(turns).turns.map(it => it.ticks) }
 
 test counted {
   [200, 200]                => [200, 200]
@@ -31,16 +32,16 @@ test counted {
 
 test "a swing is steady at the very end of its third turn, and no sooner" {
   var streak = after([200, 200])
-  for _ in 0..199 { streak.tick(low_c, 5000) }
+  for _ in 0..199 { streak.tick(low_c, 5000, breeze) }
   expect not streak.is_steady()
-  streak.tick(low_c, 5000)
+  streak.tick(low_c, 5000, breeze)
   expect streak.is_steady()
 }
 
 test "silence, another note, a halt or a step backward loses every turn" {
   (sound, step) = each((none, 5000), (some(low_g), 5000), (some(low_c), 0), (some(low_c), -5000))
   var streak = after([200, 200, 200])
-  streak.tick(sound, step)
+  streak.tick(sound, step, breeze)
   expect streak.turns.is_empty()
 }
 
@@ -52,9 +53,9 @@ test "silent turns never count" {
 
 test "a swing that drags stops being steady before its turn is over" {
   var streak = after([200, 200, 200])
-  for _ in 0..224 { streak.tick(low_c, 100) }
+  for _ in 0..224 { streak.tick(low_c, 100, breeze) }
   expect streak.is_steady()
-  streak.tick(low_c, 100)
+  streak.tick(low_c, 100, breeze)
   expect not streak.is_steady()
 }
 
