@@ -12,18 +12,6 @@ It's written in Stet, whose pages are experimental. It has been tried only in Ch
     stet test --scripts     # runs the tests, many of which need Chromium
     stet release            # writes the site to site/dist, to serve over https
 
-## Open questions
-
-- **Is the Bull too easy?** It shares the Hornet's threshold on a longer cord, so it growls from
-  about 0.4 turns a second, and can be handed over at 0.6, where the other four are still silent.
-  Each slat could have its own threshold.
-- **May she speed up just before a handover?** After three steady turns, the turn under way can be
-  any amount faster, as long as the sound is unbroken. A tube stays on its note, but a friend can be
-  given a slat that's half as fast again as those turns were. The handover could be refused then, or
-  the friend could take the steady pace.
-- **Should a held key repeat?** It does, so holding ↑ runs up to the top note, and holding H follows
-  a handover with "There's nothing to hand over until it sounds."
-
 ## How to play
 
 - **Press and hold on the picture, and draw circles.** Their pace matters more than their size.
@@ -62,17 +50,20 @@ It's written in Stet, whose pages are experimental. It has been tried only in Ch
 
 **A handover is accepted only after three steady turns.** Turns are steady if they follow one
 another the same way around, with one unbroken note or growl, and none takes over 12% longer than
-another.
+another. While three are counted, the airspeed has to stay no more than 12% above the highest that
+they had, and no more than 12% below their lowest. Exactly 12% is still steady. The moment that it's
+outside, the count starts again from nothing, as it does for a new note.
 
 - *Proved:* a handover succeeds exactly when three turns are counted and a friend is free, and no
   other method of the band gives a friend a sound. Each tick is counted once, with the swing's own
-  sound and step. Counted turns are steady in that sense, and one is forgotten only for a break in
-  that rule or for a fourth. They can't be spent twice. The friend takes the same sound, and neither
-  time nor another handover changes it.
+  sound, step and airspeed. Counted turns are steady in that sense, and one is forgotten only for a
+  break in that rule or for a fourth. They can't be spent twice. The friend takes the same sound, at
+  an airspeed within 12% of those turns' range, and neither time nor another handover changes the
+  sound.
 - *Checked by the compiler:* the code that runs when the window loses the focus, or a touch is cut
   short, has no way to call the handover. Page tests also play both.
-- *Only tested:* that a swing's step is the angle that it's drawn to move by, and that letting go
-  and H do offer the swing.
+- *Only tested:* that a swing's step is the angle that it's drawn to move by, that even circles never
+  leave the range of airspeeds, and that letting go and H do offer the swing.
 
 **Pitch wavers as the tip nears and leaves each ear.**
 
@@ -92,6 +83,9 @@ another.
   than the lowest note or a growl. Slow is 0.6 turns a second, or 0.35 for the Bull, whose long
   cord makes it growl from about 0.4.
 
+The pointer needs a screen of at least 15 frames a second. On a slower one, or with a pointer that
+reports only 15 to 20 times a second, the swing may be slower than her circles.
+
 The proofs are about calls that return. Indexes and sums that aren't proved safe are checked at run
 time, and so is the page's assumption that a friend keeps what she takes.
 
@@ -108,6 +102,8 @@ says so and can still be played. Nothing checks the echo's length, or that it so
 - A note fades in 90 ms, and an echo follows it for up to 1.6 s. No new sound is made below the
   threshold.
 - The waver is about a third of its real size, so that it doesn't blur neighboring notes.
+- Both slats growl from 6 m/s. The Bull's longer cord gets there at a slower pace.
+- A flick that runs on into a long stroke is real momentum, and may make the Bull growl.
 - A slat that's left half wound stays so, since unwinding by itself would be an early reversal.
 - A touch that's cut short, or a window that loses the focus, hands nothing over. A hidden tab is
   paused and silent.

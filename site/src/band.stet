@@ -126,7 +126,11 @@ pub fn Band.tick(edit self, target: Vector?) {
   // Time alone never makes a friend start, stop or change her note.
   claim every friend: Friend { @kept_by(friend) == old @kept_by(friend) }
 
-  claim @player.streak == (old @player.streak).after(@player.whirl.sound(), @player.whirl.step(), @player.whirl.airspeed)
+  claim @player.streak == (old @player.streak).after(
+    @player.whirl.sound(),
+    @player.whirl.step(),
+    @player.whirl.airspeed,
+  )
 
   // Every swing that's still in someone's hand has kept to the slat's rule.
   claim @player.whirl.follows(old @player.whirl)

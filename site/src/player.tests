@@ -256,6 +256,18 @@ test "an even hand is steady within six seconds, and stays so" {
   }
 }
 
+test "an even hand never lurches, so it's steady just when the times of its turns are" {
+  (instrument, radius) = (each(instruments), each(20.0, 50.0, reach))
+  for tenths in -40..=40 by 2 {
+    var player = Player(instrument), timed = Streak()
+    for place in circles(F64(tenths) / 10.0, 12, radius: radius) {
+      player.tick(place)
+      timed.tick(player.whirl.sound(), player.whirl.step(), 1000)
+      expect player.streak.is_steady() == timed.is_steady()
+    }
+  }
+}
+
 test "however her pace changes, a steady swing is within 12% of its last three turns' airspeeds" (
   changes: [(i8, u8); 6],
 ) {

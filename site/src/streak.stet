@@ -1,5 +1,6 @@
 // Counts steady turns. Turns are steady if they follow one another the same way around, with one
-// unbroken sound, and none of them takes much longer than another.
+// unbroken sound, and none of them takes much longer than another. Once three are counted, the
+// airspeed also has to stay near theirs.
 import ./air { Airspeed, top_airspeed }
 import ./instrument { Sound }
 
@@ -28,7 +29,7 @@ pub spec fn is_in_range(airspeed: Airspeed, turns: [Turn]) -> Bool {
 
 pub type Streak {
   pub readonly course: Course? = none,
-  // The angle that has been swept since the course last changed.
+  // The angle that has been swept since the count last started.
   pub readonly swept: Int = 0,
   // The latest steady turns, with the oldest first.
   pub readonly turns: List<Turn> = [],
@@ -62,9 +63,10 @@ spec fn keeps_to(course: Course?, sound: Sound?, step: Step) -> Bool {
 
 pub fn Streak.tick(edit self, sound: Sound?, step: Step, airspeed: Airspeed) {
   spec is_on_course = keeps_to(old @course, sound, step)
+    and (old @turns.size < 3 or is_in_range(airspeed, old @turns))
   spec ends_turn = is_on_course and (old @swept + step.abs()) / full_turn > old @swept / full_turn
 
-  // Silence, a new note, a halt or a change of direction starts the count again.
+  // Silence, a new note, a halt, a change of direction or a lurch starts the count again.
   claim @swept == if is_on_course { old @swept + step.abs() } else { 0 }
   claim match @course {
     some(kept) => keeps_to(kept, sound, step)
@@ -99,7 +101,7 @@ pub fn Streak.tick(edit self, sound: Sound?, step: Step, airspeed: Airspeed) {
   }
 
   course = course_of(sound, step)
-  if course is none or course != @course {
+  if course is none or course != @course or @is_lurch(airspeed) {
     self = Streak { course }
     return
   }
@@ -132,6 +134,13 @@ pub fn Streak.after(self, sound: Sound?, step: Step, airspeed: Airspeed) -> Stre
   later
 }
 
+// Whether this airspeed is too far above or below those of three counted turns.
+fn Streak.is_lurch(self, airspeed: Airspeed) -> Bool {
+  is_too_fast = @turns.all(turn => not is_near_or_under(airspeed, turn.highest))
+  is_too_slow = @turns.all(turn => 100 * airspeed < (100 - tolerance_percent) * turn.lowest)
+  @is_steady() and (is_too_fast or is_too_slow)
+}
+
 fn Turn.after(self, airspeed: Airspeed) -> Turn {
   Turn { ticks: @ticks + 1, lowest: min(@lowest, airspeed), highest: max(@highest, airspeed) }
 }
@@ -140,8 +149,8 @@ fn course_of(sound: Sound?, step: Step) -> Course? {
   if step == 0 { none } else { Course { sound: try sound, is_clockwise: step > 0 } }
 }
 
-fn is_near_or_under(ticks: Int, other: Int) -> Bool {
-  100 * ticks <= (100 + tolerance_percent) * other
+fn is_near_or_under(amount: Int, other: Int) -> Bool {
+  100 * amount <= (100 + tolerance_percent) * other
 }
 
 // The turns that come after the last one that doesn't fit.

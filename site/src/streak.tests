@@ -59,6 +59,41 @@ test "a swing that drags stops being steady before its turn is over" {
   expect not streak.is_steady()
 }
 
+// Three turns of 200 ticks, whose airspeeds run from 700 in the first to 900 in the second.
+fn gusty() -> Streak {
+  var streak = after([])
+  for tick in 0..600 {
+    streak.tick(low_c, 5000, match tick {
+      50 => 700
+      250 => 900
+      else => breeze
+    })
+  }
+
+  streak
+}
+
+test "exactly 12% outside the three turns' airspeeds is steady, and any more starts from nothing" {
+  (limit, beyond) = each((1008, 1009), (616, 615))
+  var streak = gusty()
+
+  // The last of these is the tick that ends a fourth turn, which mustn't vouch for itself.
+  for _ in 0..each(0, 100, 199) { streak.tick(low_c, 5000, breeze) }
+  expect streak.after(low_c, 5000, limit).is_steady()
+  expect streak.after(low_c, 5000, beyond) == Streak().after(low_c, 5000, beyond)
+}
+
+test "the airspeeds of a turn that's no longer counted don't widen the range" {
+  var streak = gusty()
+  turn(edit streak, 200)
+  expect streak.after(low_c, 5000, 704).is_steady()
+    and not streak.after(low_c, 5000, 703).is_steady()
+}
+
+test "the airspeed is free until three turns are counted" {
+  expect after([200, 200]).after(low_c, 5000, each(1, top_airspeed)).turns.size == 2
+}
+
 type Ticks = Int where 90 <= it <= 115
 
 test "a swing is steady just when its last three turns are within 12%" (turns: List<Ticks>) {
