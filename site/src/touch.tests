@@ -1,11 +1,14 @@
 // Playing with two fingers: one swings, and the other presses the buttons.
 import math { tau }
-import test_tabs { BrowserTab, css, open_blank_tab, wait }
-import ./gestures { aim_for, field, is_green, kept, text_of }
+import test_tabs { BrowserTab, css, open_blank_tab, role, wait }
+import ./gestures { aim_for, field, is_green, kept, press, stack, text_of }
 import ./hand { overhead }
+import ./instrument { instruments }
 import ./vector { heading }
 
 with test_tabs
+
+const mute = role(:button, "Mute")
 
 fn open_touch_screen() -> BrowserTab {
   tab = open_blank_tab()
@@ -17,7 +20,7 @@ fn open_touch_screen() -> BrowserTab {
 
 fn hold(tab: BrowserTab) { tab.finger_down(field, overhead.x + 50.0, overhead.y) }
 fn is_held(tab: BrowserTab) -> Bool { tab.count(css("#field.holding")) == 1 }
-fn is_muted(tab: BrowserTab) -> Bool { tab.attribute("Mute", "aria-pressed") == "true" }
+fn is_muted(tab: BrowserTab) -> Bool { tab.attribute(mute, "aria-pressed") == "true" }
 
 // The first finger circles once a second until `is_over`, which has to come within ten seconds.
 fn swing_until(tab: BrowserTab, is_over: fn() -> Bool) {
@@ -58,13 +61,92 @@ test "a second finger mutes and unmutes while the swing goes on, and so does a l
   aim_for(tab, 2)
   wait(4s)
   hold(tab)
-  tap_with_second(tab, "Mute")
+  tap_with_second(tab, mute)
   expect is_muted(tab) and is_held(tab)
   swing_until(tab, () => true)
   expect text_of(tab, "#sound") == "Harmonic 2 · 264 Hz"
-  tap_with_second(tab, "Mute")
+  tap_with_second(tab, mute)
   expect not is_muted(tab) and is_held(tab)
   tab.finger_up()
-  tab.tap("Mute")
+  tab.tap(mute)
+  expect is_muted(tab)
+}
+
+// What else is down while a finger taps a button.
+type Company = nothing | mouse | swinging | lifts_first | lands_second | resting_on_the_dock
+
+// The finger slips by a few pixels, as a real one does.
+fn tap_in(company: Company, tab: BrowserTab, button: Str) {
+  match company {
+    :mouse => press(tab)
+    :swinging | :lifts_first => hold(tab)
+    :resting_on_the_dock => tab.finger_down(css(".coach"), 5.0, 5.0)
+    :nothing | :lands_second => {}
+  }
+
+  tab.finger_down(button, 19.0, 19.0, finger: 2)
+  if company == :lands_second { hold(tab) }
+  tab.finger_move(button, 23.0, 16.0, finger: 2)
+  if company == :lifts_first { tab.finger_up() }
+  tab.finger_up(finger: 2)
+  expect is_held(tab) == (company is :mouse | :swinging | :lands_second)
+  match company {
+    :mouse => tab.pointer_up()
+    :swinging | :lands_second | :resting_on_the_dock => tab.finger_up()
+    :nothing | :lifts_first => {}
+  }
+}
+
+test "a tap on any button acts exactly once, whatever else is down" {
+  set_time_limit(300s)
+  tab = open_touch_screen()
+  for company in Company.all {
+    for instrument in instruments {
+      tap_in(company, tab, instrument.title())
+      expect tab.attribute(instrument.title(), "aria-pressed") == "true"
+    }
+
+    for should_be_muted in [true, false] {
+      tap_in(company, tab, mute)
+      expect is_muted(tab) == should_be_muted
+    }
+
+    stack(tab, "Short tube", 2)
+    expect kept(tab) == ["C4"]
+    tap_in(company, tab, "Stop all")
+    expect kept(tab).is_empty()
+  }
+}
+
+test "a finger that slides away or is cut short presses nothing, alone or not" {
+  set_time_limit(120s)
+  (is_alone, ending) = (each(true, false), each("lifts away", "comes back", "is cut short"))
+  tab = open_touch_screen()
+  tab.tap("Tap here for sound")
+  if not is_alone { hold(tab) }
+  tab.finger_down(mute, 19.0, 19.0, finger: 2)
+  if ending == "is cut short" {
+    tab.cancel_touch()
+  } else {
+    tab.finger_move(mute, 19.0, 90.0, finger: 2)
+    if ending == "comes back" { tab.finger_move(mute, 19.0, 19.0, finger: 2) }
+    tab.finger_up(finger: 2)
+  }
+
+  expect not is_muted(tab)
+
+  // It leaves nothing behind that would spoil the next press.
+  tap_with_second(tab, mute)
+  expect is_muted(tab)
+}
+
+test "a mouse that's released off a button doesn't press it, and the keyboard does" {
+  tab = open_touch_screen()
+  tab.hover(mute)
+  tab.pointer_down()
+  tab.point_at(mute, 19.0, 90.0)
+  tab.pointer_up()
+  expect not is_muted(tab)
+  tab.press_in(mute, each("enter", "space"))
   expect is_muted(tab)
 }
