@@ -20,6 +20,8 @@ It's written in Stet, whose pages are experimental. It has been tried only in Ch
   keeps it up, and you get a fresh one. Tap a friend to stop them.
 - **Watch the sky.** What your left ear heard flows left, and what your right ear heard flows
   right. Height is pitch and thickness is loudness. The ribbons are left out for reduced motion.
+- **On a touch screen,** a second finger can tap an instrument, a friend, Mute or Stop all while the
+  first goes on swinging.
 - **Without a pointer,** ↑ and ↓ stir faster and slower, H hands over, X stops all the friends, and
   1 to 5 choose an instrument. The keys only move the hand, so the same rules apply.
 
@@ -107,6 +109,8 @@ says so and can still be played. Nothing checks the echo's length, or that it so
 - A slat that's left half wound stays so, since unwinding by itself would be an early reversal.
 - A touch that's cut short, or a window that loses the focus, hands nothing over. A hidden tab is
   paused and silent.
+- A second finger's tap acts as it lifts, unless it has slid over 15 pixels. It doesn't open the
+  help or the chord book, which would cover the swing.
 - A chord counts in any octave, once it has been held for a second and a half with no stray note.
   Hiding the tab starts that time again. The book is kept in this browser.
 

@@ -99,30 +99,29 @@ fn tap_in(company: Company, tab: BrowserTab, button: Str) {
 
 test "a tap on any button acts exactly once, whatever else is down" {
   set_time_limit(300s)
+  company = each(Company.all)
   tab = open_touch_screen()
-  for company in Company.all {
-    for instrument in instruments {
-      tap_in(company, tab, instrument.title())
-      expect tab.attribute(instrument.title(), "aria-pressed") == "true"
-    }
-
-    for should_be_muted in [true, false] {
-      tap_in(company, tab, mute)
-      expect is_muted(tab) == should_be_muted
-    }
-
-    stack(tab, "Short tube", 2)
-    expect kept(tab) == ["C4"]
-    tap_in(company, tab, "Stop all")
-    expect kept(tab).is_empty()
+  stack(tab, "Short tube", 2)
+  for instrument in instruments {
+    tap_in(company, tab, instrument.title())
+    expect tab.attribute(instrument.title(), "aria-pressed") == "true"
   }
+
+  for should_be_muted in [true, false] {
+    tap_in(company, tab, mute)
+    expect is_muted(tab) == should_be_muted
+  }
+
+  expect kept(tab) == ["C4"]
+  tap_in(company, tab, "Stop all")
+  expect kept(tab).is_empty()
 }
 
 test "a finger that slides away or is cut short presses nothing, alone or not" {
   set_time_limit(120s)
   (is_alone, ending) = (each(true, false), each("lifts away", "comes back", "is cut short"))
   tab = open_touch_screen()
-  tab.tap("Tap here for sound")
+  tab.click("Tap here for sound")
   if not is_alone { hold(tab) }
   tab.finger_down(mute, 19.0, 19.0, finger: 2)
   if ending == "is cut short" {

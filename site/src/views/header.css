@@ -3,7 +3,7 @@ h1 { margin: 0; font: 600 1.7rem / 1.1 var(--font-heading); letter-spacing: 0; c
 h1 em { font-weight: 400; color: var(--sharp) }
 
 .tools { display: flex; gap: 6px; margin-top: 10px }
-.tools button {
+.tool {
   min-width: 38px;
   min-height: 38px;
   padding: 0 10px;
@@ -13,7 +13,7 @@ h1 em { font-weight: 400; color: var(--sharp) }
   color: var(--cream);
   pointer-events: auto;
 }
-.tools button:hover, .tools button[aria-pressed="true"] { background: var(--panel-lit) }
+.tool:hover, .tool[aria-pressed="true"] { background: var(--panel-lit) }
 
 .notice {
   position: absolute;

@@ -4,6 +4,7 @@ import ../audio/speaker
 import ../band { Friend }
 import ../play
 import ./help { Help }
+import ./tap_button { TapButton }
 
 pub view Header() {
   var is_help_open = false
@@ -11,21 +12,32 @@ pub view Header() {
   <header>
     <h1>"Whirling Tubes " <em>"& Roarers"</em></h1>
     <div class="tools">
-      <button
+      <TapButton
+        class="tool"
         aria-label="Mute"
         data-tip="Mute"
         aria-pressed={speaker.is_muted}
-        on.click={speaker.toggle_mute()}
+        on.press={speaker.toggle_mute()}
       >
         <Icon name={if speaker.is_muted { icons.volume_x } else { icons.volume_2 }}/>
-      </button>
-      <button aria-label="How to play" data-tip="How to play" on.click={@is_help_open = true}>
+      </TapButton>
+      <button
+        class="tool"
+        aria-label="How to play"
+        data-tip="How to play"
+        on.click={@is_help_open = true}
+      >
         <Icon name={icons.circle_question_mark}/>
       </button>
       if Friend.all.any(friend => not play.band.is_free(friend)) {
-        <button data-tip="Stop all the friends" data-tip-keys="X" on.click={play.hush()}>
+        <TapButton
+          class="tool"
+          data-tip="Stop all the friends"
+          data-tip-keys="X"
+          on.press={play.hush()}
+        >
           <Icon name={icons.hand}/>"Stop all"
-        </button>
+        </TapButton>
       }
     </div>
   </header>

@@ -5,11 +5,12 @@ import ../notes { notes_of }
 import ../play
 import ../slat { Cord }
 import ./swung { SlatShape, TubeShape, color_of }
+import ./tap_button { TapButton }
 
 pub view Rack() {
   <div class="rack" role="group" aria-label="Instruments">
     for i, instrument in instruments key instrument.title() {
-      <button
+      <TapButton
         class="plain"
         class.needed={
           instrument is :tube(tube) and notes_of(tube).any(note => book.is_needed(note.letter()))
@@ -19,11 +20,11 @@ pub view Rack() {
         data-tip={tip_for(instrument)}
         data-tip-keys="{i + 1}"
         aria-pressed={instrument == play.instrument}
-        on.click={play.pick_up(instrument)}
+        on.press={play.pick_up(instrument)}
       >
         <Thumbnail instrument={instrument}/>
         <span>{instrument.title().strip_suffix(" tube") else instrument.title()}</span>
-      </button>
+      </TapButton>
     }
   </div>
 }
