@@ -114,6 +114,23 @@ test "H gets a no after a lurch by the keys, and a yes once the new pace is stea
   expect coach(tab) == "Ines has your growl. Swing another to go with it."
 }
 
+test "holding H doesn't take back the news of a good handover" {
+  set_time_limit(120s)
+  tab = open_page()
+  aim_for(tab, 2)
+  expect becomes_true(9s, () => is_green(tab))
+  tab.key_down("h")
+  for _ in 0..20 {
+    wait(100ms)
+    tab.key_repeat("h")
+    expect coach(tab) == "Ines has your C4. Swing another to go with it." and kept(tab) == ["C4"]
+  }
+
+  tab.key_up("h")
+  tab.press("h")
+  expect coach(tab) == "There's nothing to hand over until it sounds."
+}
+
 test "a second finger doesn't take the swing, and a touch that's cut short hands nothing over" {
   set_time_limit(120s)
   tab = open_page()
