@@ -60,6 +60,18 @@ test "the gauge shows the note, the harmonic and the airspeed as the keys go up 
   expect rung(tab) == "silent"
 }
 
+test "the arrows repeat while they're held" {
+  set_time_limit(120s)
+  tab = open_page()
+  for (key, repeats, note) in [("up", 3, "E5"), ("down", 1, "G4")] {
+    tab.key_down(key)
+    for _ in 0..repeats { tab.key_repeat(key) }
+    tab.key_up(key)
+    wait(6s)
+    expect rung(tab) == note
+  }
+}
+
 test "the swing builds at the same speed, whatever the screen's frame rate" {
   set_time_limit(120s)
   tab = open_page()

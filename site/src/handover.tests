@@ -131,6 +131,30 @@ test "holding H doesn't take back the news of a good handover" {
   expect coach(tab) == "There's nothing to hand over until it sounds."
 }
 
+test "H offers the swing as it goes down, and never again however long it's held" {
+  set_time_limit(120s)
+  tab = open_page()
+  aim_for(tab, 2)
+  (seconds, answer) = each((0, "There's nothing"), (3, "Not yet!"), (9, "Ines has"))
+  wait(1s * seconds)
+  tab.key_down("h")
+  expect coach(tab).starts_with(answer)
+  at_first = kept(tab)
+
+  // The key goes on repeating until a swing is steady, and only a new press hands that one over.
+  if not at_first.is_empty() { aim_for(tab, 2) }
+  for _ in 0..18 {
+    wait(500ms)
+    before = coach(tab)
+    tab.key_repeat("h")
+    expect coach(tab) == before and kept(tab) == at_first
+  }
+
+  tab.key_up("h")
+  tab.press("h")
+  expect kept(tab) == at_first + ["C4"]
+}
+
 test "a second finger doesn't take the swing, and a touch that's cut short hands nothing over" {
   set_time_limit(120s)
   tab = open_page()
