@@ -23,7 +23,8 @@ It's written in Stet, whose pages are experimental. It has been tried only in Ch
 - **On a touch screen,** a second finger can tap an instrument, a friend, Mute or Stop all while the
   first goes on swinging.
 - **Without a pointer,** ↑ and ↓ stir faster and slower, H hands over, X stops all the friends, and
-  1 to 5 choose an instrument. The keys only move the hand, so the same rules apply.
+  1 to 5 choose an instrument. The keys only move the hand, so the same rules apply. ↑ and ↓ repeat
+  while they're held, but H offers the swing once for each press.
 
 ## The rules
 

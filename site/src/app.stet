@@ -21,7 +21,7 @@ view Page() {
     on.pointerup={speaker.wake()}
     on.keydown={
       speaker.wake()
-      if @listener.press(event, commands) is some(action) { perform(action) }
+      if @listener.press(event, commands) is some(action) { perform(action, event.repeat) }
     }
   >
     <Stage/>

@@ -21,11 +21,14 @@ fn list_commands() -> List<Command<Action>> {
   all
 }
 
-pub fn perform(action: Action) {
+// A key that's held down repeats, but one press of H is only one offer.
+pub fn perform(action: Action, is_repeat: Bool) {
+  claim if is_repeat { play.offer never called }
+
   match action {
     :faster => play.speed_up()
     :slower => play.slow_down()
-    :hand_over => play.offer()
+    :hand_over => if not is_repeat { play.offer() }
     :hush => play.hush()
     :pick_up(instrument) => play.pick_up(instrument)
   }
