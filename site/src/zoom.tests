@@ -1,6 +1,6 @@
 // The page in the very small window that a browser's zoom leaves.
-import test_tabs { BrowserTab, becomes_true, css, role, wait }
-import ./gestures { aim_for, is_green, kept, open_page, stack, text_of }
+import test_tabs { BoundingBox, BrowserTab, becomes_true, css, open_blank_tab, role, wait }
+import ./gestures { aim_for, field, is_green, kept, open_page, stack, text_of }
 import ./instrument { instruments }
 
 with test_tabs
@@ -33,4 +33,80 @@ test "at 320 by 256 the instruments can be read, and every button is clear of th
   tab.click("Chord book")
   tab.click("Barbershop seventh")
   expect text_of(tab, "#goal") == "Try for Barbershop seventh"
+}
+
+// Common screens at 400% and at 300%.
+const windows = [(320, 256), (400, 300), (480, 270), (427, 341)]
+
+// No two of these may overlap.
+const things = [
+  ".ring", "h1", ".tools button", "aside button", "#goal", ".letters li", "#chord", ".notice",
+  ".toast", ".stop", ".name", ".coach", ".rack button", ".readout span",
+]
+
+fn expect_room_for_everything(tab: BrowserTab) {
+  for (width, height) in windows {
+    tab.resize(width, height)
+    wait(100ms)
+    var placed = List<(Str, BoundingBox)>()
+    for thing in things {
+      if not tab.is_visible(css(thing)) { continue }
+      for box in tab.bounding_boxes(css(thing)) {
+        expect 0.0 <= box.x <= F64(width) - box.width and 0.0 <= box.y <= F64(height) - box.height
+        for (other, taken) in placed {
+          if box.overlaps(taken) { panic("{thing} overlaps {other} at {width} by {height}") }
+        }
+
+        placed.push((thing, box))
+      }
+    }
+
+    expect not tab.overflows_horizontally(css(".rack button, .track, .ladder li"))
+    expect tab.bounding_boxes(css("main button")).all(box => min(box.width, box.height) >= 24.0)
+    expect tab.bounding_box(field).height >= F64(height) / 2.0
+  }
+}
+
+test "a small window has room for everything when it asks for a tap" {
+  tab = open_blank_tab()
+  tab.add_touch_screen()
+  tab.visit("/")
+  expect tab.is_visible("Tap here for sound")
+  expect_room_for_everything(tab)
+}
+
+test "a small window has room for a full band, the longest goal, a chord and its toast" {
+  set_time_limit(240s)
+  tab = open_page()
+  tab.click("Chord book")
+  tab.click("Barbershop seventh")
+  for (tube, harmonic) in [("Long tube", 5), ("Short tube", 2), ("Short tube", 5), ("Hornet", 2)] {
+    stack(tab, tube, harmonic)
+  }
+
+  tab.click("Long tube")
+  aim_for(tab, 2)
+  expect becomes_true(9s, () => tab.is_visible("F major seventh is in your chord book."))
+  expect text_of(tab, "#chord") == "F major seventh" and kept(tab).size == 4
+  expect_room_for_everything(tab)
+}
+
+test "the picture keeps its size in a small window, whatever the coach says" {
+  tab = open_page()
+  tab.resize(320, 256)
+  at_first = tab.bounding_box(field)
+  aim_for(tab, 2)
+  for _ in 0..8 {
+    expect tab.bounding_box(field) == at_first
+    wait(1s)
+  }
+}
+
+test "the help and the chord book can be closed in a small window" {
+  tab = open_page()
+  tab.resize(320, 256)
+  tab.click(each("How to play", "Chord book"))
+  expect not tab.overflows_horizontally(css("dialog"))
+  tab.click("Close")
+  expect tab.count(css("dialog")) == 0
 }
