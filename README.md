@@ -112,6 +112,9 @@ says so and can still be played. Nothing checks the echo's length, or that it so
   paused and silent.
 - A second finger's tap acts as it lifts, unless it has slid over 15 pixels. It doesn't open the
   help or the chord book, which would cover the swing.
+- A window that's smaller than a phone's, such as 320 by 256 at 400% zoom, leaves out the title and
+  the instruments' pictures, and shows only the latest toast. Under about 235 pixels high, things
+  may overlap again.
 - A chord counts in any octave, once it has been held for a second and a half with no stray note.
   Hiding the tab starts that time again. The book is kept in this browser.
 

@@ -69,3 +69,9 @@
   .readout { margin-top: 6px; font-size: 0.72rem }
   .needed::after { top: -3px; right: 1px }
 }
+
+@media (max-width: 567px) and (max-height: 319px), (max-width: 479px) and (min-aspect-ratio: 1) {
+  .track { height: 20px; font-size: 0.72rem }
+  .needle { height: 7px }
+  .readout { margin-top: 3px; line-height: 1.2 }
+}

@@ -63,3 +63,11 @@ aside {
   .page { gap: 6px; padding: 6px 8px; font-size: 0.85rem }
   .letters li { width: 24px; height: 24px; font-size: 0.75rem }
 }
+
+@media (max-width: 567px) and (max-height: 319px), (max-width: 479px) and (min-aspect-ratio: 1) {
+  aside { top: 4px; right: 6px; gap: 2px }
+  .open { height: 28px; min-height: 0; padding: 0 8px; font-size: 0.8rem }
+  #goal { font-size: 0.8rem }
+  .letters { gap: 2px }
+  .letters li { width: 18px; height: 18px; font-size: 0.65rem; line-height: 1 }
+}

@@ -42,3 +42,22 @@ h1 em { font-weight: 400; color: var(--sharp) }
   header { top: 12px; left: 12px }
   h1 { font-size: 1.15rem }
 }
+
+@media (max-width: 567px) and (max-height: 319px), (max-width: 479px) and (min-aspect-ratio: 1) {
+  header { top: 4px; left: 6px }
+  h1 { display: none }
+  .tools { gap: 4px; margin: 0 }
+  .tool { min-width: 28px; height: 28px; min-height: 0; padding: 0 6px; font-size: 0.8rem }
+
+  .notice {
+    top: 54px;
+    left: 6px;
+    translate: none;
+    max-width: 40vw;
+    min-height: 0;
+    padding: 5px 8px;
+    border-radius: 14px;
+    font-size: 0.72rem;
+    line-height: 1.25;
+  }
+}

@@ -27,3 +27,7 @@
 @media (max-height: 480px) {
   #chord { top: 8px; font-size: 1.3rem }
 }
+
+@media (max-width: 567px) and (max-height: 319px), (max-width: 479px) and (min-aspect-ratio: 1) {
+  #chord { top: 34px; left: 8px; translate: none; font-size: 0.9rem }
+}
