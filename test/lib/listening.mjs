@@ -76,6 +76,7 @@ export async function listen(steps) {
 
     await until("the page is drawn", `!!document.querySelector("#field")`);
     await steps({
+      send,
       evaluate,
       until,
       press,
