@@ -11,7 +11,8 @@ function middleOf(selector) {
 }
 
 await listen(async ({ send, evaluate, until }) => {
-  await send("Emulation.setDeviceMetricsOverride", { width: 800, height: 600, deviceScaleFactor: 1, mobile: true });
+  const screen = { width: 800, height: 600, deviceScaleFactor: 1, mobile: true };
+  await send("Emulation.setDeviceMetricsOverride", screen);
   await send("Emulation.setTouchEmulationEnabled", { enabled: true });
   await until("it's a touch screen", `matchMedia("(pointer: coarse)").matches`);
   const touch = (type, ...touchPoints) => send("Input.dispatchTouchEvent", { type, touchPoints });
@@ -21,7 +22,8 @@ await listen(async ({ send, evaluate, until }) => {
     const [from, to] = [await find(start), await find(button)];
     await touch("touchStart", from);
     for (let angle = 0.4; angle < 7; angle += 0.4) {
-      await touch("touchMove", { x: from.x + 80 * Math.sin(angle), y: from.y + 80 * (1 - Math.cos(angle)) });
+      const [x, y] = [from.x + 50 * Math.sin(angle), from.y - 50 * (1 - Math.cos(angle))];
+      await touch("touchMove", { x, y });
     }
 
     await touch("touchEnd");
@@ -30,6 +32,14 @@ await listen(async ({ send, evaluate, until }) => {
     await touch("touchEnd");
   }
 
-  await swingAndTap("#field", "[aria-label=Mute]");
-  await until("Mute takes a tap just after a swing", `!!document.querySelector("[aria-label=Mute][aria-pressed=true]")`);
+  // The words in the ring are gone as soon as she takes hold, so that finger's target is too.
+  for (const start of ["#field", ".invitation", ".held", "#mei"]) {
+    for (const button of ["[aria-label=Mute]", "[aria-label=Bull]", "[aria-label=Hornet]"]) {
+      const pressed = `document.querySelector("${button}").ariaPressed`;
+      const before = await evaluate(pressed);
+      await until("the ring invites a swing", `!!document.querySelector(".invitation")`);
+      await swingAndTap(start, button);
+      await until(`${button} acts after a swing from ${start}`, pressed, (now) => now !== before);
+    }
+  }
 });
