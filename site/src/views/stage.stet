@@ -30,6 +30,8 @@ pub view Stage() {
       }
       on.pointermove={if place_of(event) is some(place) { play.drag(event.id, place) }}
       on.pointerup={play.let_go(event.id)}
+      // Otherwise a finger that lifts in mid circle is a fling, and the next tap only stops that.
+      on.touchstart={event.prevent_default()}
       on.contextmenu={event.prevent_default()}
       on.pointercancel={play.drop(event.id)}
     >
