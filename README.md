@@ -68,6 +68,12 @@ outside, the count starts again from nothing, as it does for a new note.
 - *Only tested:* that a swing's step is the angle that it's drawn to move by, that even circles never
   leave the range of airspeeds, and that letting go and H do offer the swing.
 
+**One tap of a button, or one press of H, acts once.**
+
+- *Proved:* a shortcut that's marked as a key's repeat never offers the swing.
+- *Only tested:* that the page marks the repeats, and that a tap on an instrument, Mute or Stop all
+  acts exactly once, whatever other finger or mouse is down.
+
 **Pitch wavers as the tip nears and leaves each ear.**
 
 - *Proved:* given a tip's place and velocity, an ear hears it sharp if it's nearing and flat if it's
@@ -97,7 +103,9 @@ pointer and the keys. Page tests play those and read back the gauges, tags and r
 listen to the built page in real time. test/speakers.mjs hears a note, both slats, Mute and a hidden
 tab. test/ears.mjs hears the sound wheel and waver with the drawn tip, and all five voices at once,
 with each friend on her own side. A third, test/no_audio.mjs, checks that a browser with no audio
-says so and can still be played. Nothing checks the echo's length, or that it sounds pleasant.
+says so and can still be played, and test/tap_after_swing.mjs that a tap straight after a swing isn't
+lost. Page tests check that nothing overlaps in four zoomed windows, from 320 by 256 up. Nothing
+checks the echo's length, or that it sounds pleasant.
 
 ## Choices where the brief is silent
 
@@ -113,8 +121,8 @@ says so and can still be played. Nothing checks the echo's length, or that it so
 - A second finger's tap acts as it lifts, unless it has slid over 15 pixels. It doesn't open the
   help or the chord book, which would cover the swing.
 - A window that's smaller than a phone's, such as 320 by 256 at 400% zoom, leaves out the title and
-  the instruments' pictures, and shows only the latest toast. Under about 235 pixels high, things
-  may overlap again.
+  the instruments' pictures, and shows only the latest toast. Under 256 pixels high, things may
+  still overlap.
 - A chord counts in any octave, once it has been held for a second and a half with no stray note.
   Hiding the tab starts that time again. The book is kept in this browser.
 

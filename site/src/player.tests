@@ -125,6 +125,17 @@ test "an instrument that she picks up in mid swing gets none of the last one's m
   expect_a_slow_start(edit player, (tick, _) => path[tick])
 }
 
+test "a long tube that she picks up in mid circle comes to sing, wherever in a turn that was" {
+  path = held(circles(1.0, 17, radius: 50.0))
+  for change in 6 * ticks_per_second..7 * ticks_per_second by 4 {
+    var player = Player(:tube(:short))
+    _ = sung(edit player, path[..change])
+    player.pick_up(:tube(:long))
+    _ = sung(edit player, path[change..change + 10 * ticks_per_second])
+    expect harmonic(player) == 2
+  }
+}
+
 test "a flick or a straight shake makes no sound, in any direction" {
   along = heading(tau * F64(each(0..8)) / 8.0)
   flick = List.filled(480, overhead + along * reach)
