@@ -26,6 +26,24 @@ It's written in Stet, whose pages are experimental. It has been tried only in Ch
   1 to 5 choose an instrument. The keys only move the hand, so the same rules apply. ↑ and ↓ repeat
   while they're held, but H offers the swing once for each press.
 
+## Tunes
+
+The tune book has five tunes. Choosing one starts it afresh, and its steps take the place of the
+chord to try for. Leave tune, choosing a chord or reloading abandons it.
+
+- **One step is due at a time,** with no time limit. Only what your own swing does after that counts,
+  coasting included. A note is done after one unbroken second, on any tube that has it in that
+  octave. "Give" is done when a friend accepts that sound, and "wind" when that slat reverses while
+  it's growling.
+- **Any other note that lasts two unbroken seconds is one slip,** however long it goes on. The note
+  that you've just done isn't one until it breaks off and comes back. Nor are silence, growls or the
+  note to be given. A slip never sets you back. Hiding the tab restarts both timings.
+- **Stars mark the instruments and the rung for the due step,** and the coach says what to do. If
+  your instrument can do the step, a firefly circles the ring your way round, at the pace for the
+  middle of the note, or once a second for a slat. It's left out for reduced motion.
+- **When you finish,** the friends cheer silently, and the book keeps the tune's fewest slips in this
+  browser.
+
 ## The rules
 
 **A tube sounds a whole-numbered harmonic, which its airspeed chooses.**
@@ -91,6 +109,12 @@ outside, the count starts again from nothing, as it does for a new note.
   However wildly she stirs, the first half second is silent, and the first second reaches no more
   than the lowest note or a growl. Slow is 0.6 turns a second, or 0.35 for the Bull, whose long
   cord makes it growl from about 0.4.
+
+**A tune's steps are done in order, one at a time, and only by her own swing.**
+
+**A tune never changes what sounds, or when a handover is accepted.**
+
+**Only a finished tune is recorded, and its best never gets worse.**
 
 The pointer needs a screen of at least 15 frames a second. On a slower one, or with a pointer that
 reports only 15 to 20 times a second, the swing may be slower than her circles.
