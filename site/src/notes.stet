@@ -17,6 +17,12 @@ pub table Letter | label: Str {
   b              | "B"
 }
 
+// A letter in one octave, whichever tube sings it.
+pub data Pitch { letter: Letter, octave: Int }
+
+// The letter and its octave, such as "E5".
+pub fn Pitch.label(self) -> Text { "{@letter.label}{@octave}" }
+
 pub data Note { tube: Tube, harmonic: Harmonic }
 
 pub fn Note.hertz(self) -> Int { @tube.hertz_of(@harmonic) }
@@ -28,8 +34,8 @@ fn Note.semitones(self) -> Int {
 
 pub fn Note.letter(self) -> Letter { Letter.all[@semitones() % 12] }
 
-// The letter and its octave, such as "E5".
-pub fn Note.label(self) -> Text { "{@letter().label}{@semitones() / 12}" }
+pub fn Note.pitch(self) -> Pitch { Pitch { letter: @letter(), octave: @semitones() / 12 } }
+pub fn Note.label(self) -> Text { @pitch().label() }
 
 // Every note of a tube, from the lowest up.
 pub fn notes_of(tube: Tube) -> List<Note> {
