@@ -1,5 +1,4 @@
 import ./control { Control, Stirrer }
-import ./hand { Hand }
 import ./instrument { Instrument }
 import ./notes { notes_of }
 import ./player { Player }

@@ -13,7 +13,7 @@ pub type Bests { fewest_slips: Map<Tune, Slips> = Map() }
     }
   }
 
-Bests is Json
+pub Bests is Json
 
 pub fn Bests.new() -> Bests {
   claim every tune: Tune { result.of(tune) is none }

@@ -6,6 +6,7 @@ import ./band { Friend }
 import ./chords { Chord, chord_of, letters_of }
 import ./notes { Letter }
 import ./play
+import ./tune_book
 
 data Saved { found: List<Chord> = [] }
 Saved is Json
@@ -32,7 +33,10 @@ pub fn is_needed(letter: Letter) -> Bool {
   @goal is some(chord) and chord.letters.has(letter) and not @kept_letters.has(letter)
 }
 
-pub fn try_for(chord: Chord) { @chosen = chord }
+pub fn try_for(chord: Chord) {
+  tune_book.leave()
+  @chosen = chord
+}
 
 // A chord has to be held, so one that she only climbs through doesn't count. A hidden tab is
 // paused, so time there isn't holding it.

@@ -2,6 +2,7 @@
 import math { tau }
 import test_tabs { BrowserTab, css, open_tab, wait }
 import ./hand { overhead }
+import ./tunes { Tune }
 import ./vector { Vector, heading }
 
 pub const field = css("#field")
@@ -79,4 +80,18 @@ pub fn stack(tab: BrowserTab, instrument: Str, harmonic: Int) {
   aim_for(tab, harmonic)
   wait(9s)
   tab.press("h")
+}
+
+// A tune that she has finished has its best in its name, so this goes by its place in the book.
+pub fn choose(tab: BrowserTab, tune: Tune) {
+  tab.click("Tune book")
+  tab.click(css(".tunes button:nth-child({Int(tune) + 1})"))
+}
+
+// Presses each key, with three seconds after it.
+pub fn play_keys(tab: BrowserTab, keys: [Str]) {
+  for key in keys {
+    tab.press(key)
+    wait(3s)
+  }
 }

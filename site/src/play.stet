@@ -7,6 +7,7 @@ import ./instrument { Instrument }
 import ./layout { Layout, layout_for }
 import ./mix { mix_of }
 import ./ribbons { Trail, ticks_per_sample }
+import ./tune_book
 import ./vector { Vector }
 
 // A hidden tab gets no frames, so a longer gap than this isn't made up for.
@@ -40,7 +41,9 @@ task run {
 
 fn tick(ticks_left: Int) {
   @control.tick(@instrument, ticks_left)
+  before = @band.player.whirl
   @band.tick(@control.target())
+  tune_book.hear_tick(before, @band.player.whirl)
   @ticks_since_sample = (@ticks_since_sample + 1) % ticks_per_sample
   if @ticks_since_sample == 0 { @trail.add(@mix) }
 }
@@ -61,6 +64,7 @@ task follow_visibility {
   loop {
     await Window.wait_for(["visibilitychange"])
     @is_hidden = not Window.is_visible()
+    if @is_hidden { tune_book.restart_timings() }
   }
 }
 
@@ -98,7 +102,9 @@ pub fn offer() {
   }
 
   if @control is :keys(_) { @control = :resting }
-  announce(:taken(friend, @band.kept_by(friend) else panic("a friend keeps what she takes")))
+  sound = @band.kept_by(friend) else panic("a friend keeps what she takes")
+  announce(:taken(friend, sound))
+  tune_book.hear_handover(sound)
 }
 
 action announce(latest: Outcome) {

@@ -8,6 +8,8 @@ aside {
   pointer-events: none;
 }
 
+.books { display: flex; gap: 6px }
+
 .open {
   min-height: 38px;
   border: 0;
@@ -53,11 +55,14 @@ aside {
 .page:hover, .page[aria-pressed="true"] { background: var(--panel-lit) }
 .page[aria-pressed="true"] { box-shadow: inset 0 0 0 2px var(--sharp) }
 .page small { display: block; color: var(--dim) }
-.found :global(svg) { color: #b6ff9e }
+.found :global(svg), .page .best { color: #b6ff9e }
+.tunes { grid-template-columns: minmax(0, 1fr) }
 
 @media (max-width: 760px), (max-height: 480px) {
   aside { top: 8px; right: 12px; gap: 4px }
   .words { display: none }
+  .books { gap: 4px }
+  .open { gap: 4px; padding: 0 7px }
   #goal { font-size: 0.95rem }
   .letters { flex-wrap: wrap; justify-content: end; gap: 3px; max-width: 40vw }
   .page { gap: 6px; padding: 6px 8px; font-size: 0.85rem }

@@ -1,19 +1,32 @@
-// The chord that she's trying for, and the book that it's chosen from.
+// The chord or the tune that she's trying for, and the books that they're chosen from.
 import icons { Icon }
 import widgets/dialog
 import ../book
 import ../chords { Chord }
+import ../tune_book { slips_in_words }
+import ../tunes { Tune }
+import ./progress { Progress }
 
 pub view Goal() {
   var is_book_open = false
+  var is_tune_book_open = false
 
-  <aside aria-label="Chords">
-    <button class="open" aria-label="Chord book" on.click={@is_book_open = true}>
-      <Icon name={icons.book_open}/>
-      <span class="words">"Chord book"</span>
-      <b id="found">"{book.found_count}/{Chord.all.size}"</b>
-    </button>
-    if book.goal is some(chord) {
+  <aside aria-label="Chords and tunes">
+    <div class="books">
+      <button class="open" aria-label="Chord book" on.click={@is_book_open = true}>
+        <Icon name={icons.book_open}/>
+        <span class="words">"Chord book"</span>
+        <b id="found">"{book.found_count}/{Chord.all.size}"</b>
+      </button>
+      <button id="tune-book" class="open" aria-label="Tune book" on.click={@is_tune_book_open = true}>
+        <Icon name={icons.music}/>
+        <span class="words">"Tune book"</span>
+        <b id="finished">"{tune_book.finished_count}/{Tune.all.size}"</b>
+      </button>
+    </div>
+    if tune_book.playing is some(played) {
+      <Progress played={played}/>
+    } else if book.goal is some(chord) {
       <p id="goal"><small>"Try for"</small>" {chord.title}"</p>
       <Letters chord={chord}/>
     } else {
@@ -21,6 +34,7 @@ pub view Goal() {
     }
   </aside>
   if @is_book_open { <Book on.close={@is_book_open = false}/> }
+  if @is_tune_book_open { <TuneBook on.close={@is_tune_book_open = false}/> }
 }
 
 // A letter is lit while it's sounding. Those that would spoil the chord come last, struck out.
@@ -56,6 +70,39 @@ view Book(on.close) {
           <Icon name={if book.is_found(chord) { icons.circle_check } else { icons.circle_dashed }}/>
           <span>
             {chord.title} <small>{chord.letters.map(letter => letter.label).join(" · ")}</small>
+          </span>
+        </button>
+      }
+    </div>
+    <footer><button on.click={on.close()}>"Close"</button></footer>
+  </dialog.Dialog>
+}
+
+view TuneBook(on.close) {
+  <dialog.Dialog aria-label="Your tune book" on.close={on.close()}>
+    <h2>"Tune book"</h2>
+    <p>
+      "Hold each note for a second. To give a sound, hand it to a friend, and to wind a slat, keep it growling until it turns back. Two seconds on a wrong note is a slip."
+    </p>
+    <div class="pages tunes">
+      for tune in Tune.all {
+        best = tune_book.best_of(tune).map(slips => "Best: {slips_in_words(slips)}")
+        <button
+          class="plain page"
+          class.found={best is not none}
+          aria-pressed={tune_book.playing?.tune == tune}
+          aria-label={if best is some(words) { "{tune.title}. {words}" } else { tune.title }}
+          aria-describedby="steps-of-{tune.name}"
+          on.click={
+            tune_book.start(tune)
+            on.close()
+          }
+        >
+          <Icon name={if best is none { icons.circle_dashed } else { icons.circle_check }}/>
+          <span>
+            "{tune.title} ({tune.played_on})"
+            <small id="steps-of-{tune.name}">{tune.steps().map(step => step.label()).join(", ")}</small>
+            if best is some(words) { <small class="best">{words}</small> }
           </span>
         </button>
       }

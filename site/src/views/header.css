@@ -40,7 +40,7 @@ h1 em { font-weight: 400; color: var(--sharp) }
 
 @media (max-width: 760px), (max-height: 480px) {
   header { top: 12px; left: 12px }
-  h1 { font-size: 1.15rem }
+  h1 { font-size: min(1.15rem, 4.7vw) }
 }
 
 @media (max-width: 567px) and (max-height: 319px), (max-width: 479px) and (min-aspect-ratio: 1) {
