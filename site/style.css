@@ -49,7 +49,7 @@ main {
 }
 .coach.ready { color: #b6ff9e }
 
-/* A star marks a tube or a note that the chord she's trying for still needs. */
+/* A star marks an instrument or a note that her chord still needs, or her tune's due step does. */
 .needed::after {
   content: "";
   position: absolute;

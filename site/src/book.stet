@@ -4,9 +4,10 @@ import storage
 import widgets/toasts
 import ./band { Friend }
 import ./chords { Chord, chord_of, letters_of }
-import ./notes { Letter }
+import ./instrument { Sound }
 import ./play
 import ./tune_book
+import ./tunes { aim_of }
 
 data Saved { found: List<Chord> = [] }
 Saved is Json
@@ -28,8 +29,12 @@ live kept_letters = letters_of(Friend.all.filter_map(friend => play.band.kept_by
 
 pub fn is_found(chord: Chord) -> Bool { @saved.value.found.has(chord) }
 
-// Whether the goal has this letter, and no friend is holding it yet.
-pub fn is_needed(letter: Letter) -> Bool {
+// Whether this is the sound for a tune's due step. With no tune, it's whether the chord has its
+// letter, and no friend is holding that yet.
+pub fn is_needed(sound: Sound) -> Bool {
+  if tune_book.due is some(step) { return step.aim() == aim_of(sound) }
+  :note(note) = sound else return false
+  letter = note.letter()
   @goal is some(chord) and chord.letters.has(letter) and not @kept_letters.has(letter)
 }
 

@@ -1,6 +1,6 @@
 // What can be swung, and what it sounds at each airspeed.
 import ./air { Airspeed }
-import ./notes { Note }
+import ./notes { Note, notes_of }
 import ./slat { Slat, growl_threshold }
 import ./tube { Tube }
 
@@ -35,6 +35,13 @@ pub fn Instrument.centimeters(self) -> Int {
   match self {
     :tube(tube) => tube.centimeters
     :slat(slat) => slat.centimeters
+  }
+}
+
+pub fn Instrument.sounds(self) -> List<Sound> {
+  match self {
+    :tube(tube) => notes_of(tube).map(note => Sound.note(note))
+    :slat(slat) => [:growl(slat)]
   }
 }
 

@@ -151,3 +151,17 @@ test "a damaged tune book is an empty one" {
   tab.visit("/")
   expect text_of(tab, "#finished") == expected
 }
+
+test "the stars mark the due step's instruments and its one rung, and then the chord's again" {
+  (tune, starred, rungs) = each(
+    (Tune.first_steps, "Long | Short", "C4"),
+    (Tune.taps, "Middle | Short", "G4"),
+    (Tune.piper, "Middle", ""),
+    (Tune.storm, "Bull", ""),
+  )
+  tab = open_page()
+  choose(tab, tune)
+  expect text_of(tab, ".rack .needed") == starred and text_of(tab, ".ladder .needed") == rungs
+  tab.click("Leave tune")
+  expect text_of(tab, ".ladder .needed") == "C4 | G4 | C5 | G5 | C6"
+}

@@ -1,7 +1,7 @@
 // The tunes that there are to play, and what each of their steps asks for.
 import json { Json }
 import ./instrument { Instrument, Sound }
-import ./notes { Pitch, notes_of }
+import ./notes { Pitch }
 import ./slat { Slat }
 
 // A sound as a tune names it. A note may come from any tube that has it in that octave.
@@ -62,12 +62,7 @@ pub fn Step.aim(self) -> Aim {
 
 // The sound with which this instrument does the step, or none if it can't.
 pub fn Step.sound_on(self, instrument: Instrument) -> Sound? {
-  sounds: List<Sound> = match instrument {
-    :tube(tube) => notes_of(tube).map(note => Sound.note(note))
-    :slat(slat) => [:growl(slat)]
-  }
-
-  sounds.first_where(sound => aim_of(sound) == @aim())
+  instrument.sounds().first_where(sound => aim_of(sound) == @aim())
 }
 
 pub fn Step.label(self) -> Text {

@@ -40,7 +40,7 @@ view Ladder(tube: Tube, airspeed: Airspeed, sound: Sound?) {
     <ol class="ladder" aria-label="Notes">
       <li class="quiet" style.flex-grow={lowest_harmonic} aria-current={sound is none}>"silent"</li>
       for note in notes_of(tube) key note.harmonic {
-        <li class.needed={book.is_needed(note.letter())} aria-current={sound == Sound.note(note)}>
+        <li class.needed={book.is_needed(:note(note))} aria-current={sound == Sound.note(note)}>
           <span>{note.label()}</span>
         </li>
       }

@@ -12,9 +12,7 @@ pub view Rack() {
     for i, instrument in instruments key instrument.title() {
       <TapButton
         class="plain"
-        class.needed={
-          instrument is :tube(tube) and notes_of(tube).any(note => book.is_needed(note.letter()))
-        }
+        class.needed={instrument.sounds().any(sound => book.is_needed(sound))}
         style.color={color_of(instrument)}
         aria-label={instrument.title()}
         data-tip={tip_for(instrument)}
