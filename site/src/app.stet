@@ -2,9 +2,10 @@ import widgets/shortcuts
 import widgets/toasts
 import widgets/tooltips
 import ./audio/speaker
-import ./coach { advice }
+import ./coach { advice, urges_handover }
 import ./commands { commands, perform }
 import ./play
+import ./tune_book
 import ./views/gauge { Gauge }
 import ./views/goal { Goal }
 import ./views/header { Header }
@@ -34,10 +35,10 @@ view Page() {
 }
 
 view Dock() {
+  live words = advice(play.band, play.control, play.outcome, tune_book.due)
+
   <footer class="dock">
-    <p class="coach" class.ready={play.is_ready} role="status">
-      {advice(play.band, play.control, play.outcome)}
-    </p>
+    <p class="coach" class.ready={urges_handover(@words)} role="status">{@words}</p>
     <Rack/>
     <Gauge whirl={play.band.player.whirl}/>
     <Waver voice={play.mix.own()}/>

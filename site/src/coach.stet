@@ -2,13 +2,41 @@
 import ./band { Band, Friend, Refusal }
 import ./control { Control }
 import ./instrument { Sound }
+import ./tunes { Step }
 
 // How the latest offer of a swing ended.
 pub type Outcome = taken(Friend, Sound) | refused(Refusal)
 
-pub fn advice(band: Band, control: Control, outcome: Outcome?) -> Text {
+const steady = "Steady!"
+
+// `due` is the step that's due, if she's playing a tune.
+pub fn advice(band: Band, control: Control, outcome: Outcome?, due: Step?) -> Text {
   // A chance to hand over is more urgent than news of the last try.
   if outcome is some(latest) and not band.can_hand_over() { return report(latest) }
+  if due is some(step) { tune_advice(band, control, step) } else { free_advice(band, control) }
+}
+
+// Whether this advice tells her to hand over.
+pub fn urges_handover(words: Str) -> Bool { words.starts_with(steady) }
+
+fn tune_advice(band: Band, control: Control, step: Step) -> Text {
+  if step is :give(_) and band.next_free() is none { return "Tap a friend to free a hand." }
+  wanted = step.sound_on(band.player.whirl.instrument) else return "Pick a starred instrument."
+  if control is :resting { return free_advice(band, control) }
+  name: Text = if wanted is :note(note) { note.label() } else { "the growl" }
+  heard = band.player.whirl.sound() else return "Faster for {name}."
+  if (heard, wanted) is (:note(sung), :note(note)) and sung != note {
+    return "{if sung.harmonic < note.harmonic { "Faster" } else { "Slower" }} for {name}."
+  }
+
+  match step {
+    :give(_) if band.can_hand_over() => free_advice(band, control)
+    :wind(_) => "Keep going until the cord turns it back."
+    else => "Hold {name}."
+  }
+}
+
+fn free_advice(band: Band, control: Control) -> Text {
   sound = band.player.whirl.sound()
   if control is :resting {
     return if sound is not none {
@@ -23,7 +51,7 @@ pub fn advice(band: Band, control: Control, outcome: Outcome?) -> Text {
   heard = sound else return "Keep circling. It takes some speed to make a sound."
   friend = band.next_free() else return "Everyone is swinging, so this one is yours to keep."
   if band.can_hand_over() {
-    "Steady! {if control is :keys(_) { "Press H" } else { "Let go" }} and {friend.title} will take it."
+    "{steady} {if control is :keys(_) { "Press H" } else { "Let go" }} and {friend.title} will take it."
   } else if heard is :note(_) {
     "Faster is higher. Hold one note for three steady turns."
   } else {

@@ -1,5 +1,5 @@
 import test_tabs { BrowserTab, becomes_true, css, open_blank_tab, wait }
-import ./gestures { aim_for, choose, coach, kept, open_page, play_keys, stack, text_of }
+import ./gestures { aim_for, choose, coach, is_green, kept, open_page, play_keys, stack, text_of }
 
 with test_tabs
 
@@ -19,7 +19,11 @@ test "a finished tune goes in the book, and a worse try after a reload leaves it
   choose(tab, :first_steps)
   expect text_of(tab, ".steps li") == "C4 | G4 | C5 | G4 | C4" and text_of(tab, "#goal") == ""
   tab.press("up")
-  wait(6s)
+  expect coach(tab) == "Faster for C4."
+  wait(2600ms)
+  expect coach(tab) == "Hold C4."
+  wait(3400ms)
+  expect coach(tab) == "Faster for G4." and is_green(tab) and text_of(tab, ".coach.ready") == ""
   expect done(tab) == 1 and text_of(tab, "#tune") == "First steps no slips"
   expect due_step(tab) == "G4" and text_of(tab, ".steps .next") == "C5"
   play_keys(tab, ["up", "up", "down", "down"])
@@ -32,6 +36,7 @@ test "a finished tune goes in the book, and a worse try after a reload leaves it
   aim_for(tab, 3)
   wait(10s)
   expect done(tab) == 0 and text_of(tab, "#tune") == "First steps 1 slip"
+  expect coach(tab) == "Slower for C4."
   play_keys(tab, ["down", "up", "up", "down", "down"])
   expect tab.is_visible("You played First steps with 1 slip.")
   expect text_of(tab, "#finished") == "1/5"
@@ -47,6 +52,11 @@ test "the friends' notes make no step and no slip, and a tune leaves them soundi
   wait(10s)
   expect done(tab) == 0 and text_of(tab, "#tune") == "First steps no slips"
   expect kept(tab) == ["C4", "G4", "C5", "E5"]
+
+  choose(tab, :piper)
+  expect coach(tab) == "Tap a friend to free a hand."
+  tab.click("Stop Otto's E5")
+  expect coach(tab) == "Pick a starred instrument." and text_of(tab, ".rack .needed") == "Middle"
 }
 
 test "a note is given only when a friend accepts it, and chords are still found" {
@@ -58,6 +68,7 @@ test "a note is given only when a friend accepts it, and chords are still found"
   tab.press("h")
   expect coach(tab).starts_with("Not yet!") and due_step(tab) == "give G3"
   wait(7s)
+  expect text_of(tab, ".coach.ready") == "Steady! Press H and Ines will take it."
   tab.press("h")
   expect text_of(tab, "#ines .stop") == "G3" and due_step(tab) == "give D4"
   stack(tab, "Middle tube", 3)

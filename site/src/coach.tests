@@ -1,0 +1,36 @@
+import ./band { stack, stir }
+import ./control { Stirrer }
+import ./notes { Pitch }
+
+const keys = Control.keys(Stirrer {})
+const g4 = Pitch { letter: :g, octave: 4 }
+
+test "a slat's step is coached from silence up to a steady growl" {
+  (step, growling, when_steady) = each(
+    (Step.give(:growl(:bull)), "Hold the growl.", "Steady! Press H and Ines will take it."),
+    (
+      Step.wind(:bull),
+      "Keep going until the cord turns it back.",
+      "Keep going until the cord turns it back.",
+    ),
+  )
+  var band = Band(:slat(:hornet))
+  expect advice(band, :resting, none, step) == "Pick a starred instrument."
+  band.pick_up(:slat(:bull))
+  expect advice(band, :resting, none, step) == "Press and hold, then draw circles to swing it."
+  expect advice(band, keys, none, step) == "Faster for the growl."
+  stir(edit band, 1.0, 2)
+  expect advice(band, keys, none, step) == growling
+  expect advice(band, keys, :refused(:unsteady(0)), step).starts_with("Not yet!")
+  stir(edit band, 1.0, 7)
+  expect advice(band, keys, :refused(:unsteady(0)), step) == when_steady
+  expect advice(band, :resting, none, step) == "It's coasting. Take hold again to keep it going."
+}
+
+test "a full band matters only to a step that gives" {
+  var band = Band(:tube(:short))
+  for _ in Friend.all { stack(edit band, :tube(:short), 1.0) }
+  stir(edit band, 1.4, 9)
+  expect advice(band, keys, none, :hold(g4)) == "Hold G4."
+  expect advice(band, keys, none, :give(:note(g4))) == "Tap a friend to free a hand."
+}
