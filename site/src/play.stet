@@ -3,7 +3,8 @@ import ./air { ticks_per_second }
 import ./band { Band, Friend }
 import ./coach { Outcome }
 import ./control { Control, Grasp }
-import ./instrument { Instrument }
+import ./firefly { Firefly }
+import ./instrument { Instrument, Sound }
 import ./layout { Layout, layout_for }
 import ./mix { mix_of }
 import ./ribbons { Trail, ticks_per_sample }
@@ -16,6 +17,7 @@ const longest_frame_ms = 100.0
 pub var band = Band(:tube(:short))
 pub var control = Control.resting
 pub var outcome: Outcome? = none
+pub var firefly = Firefly {}
 pub var trail = Trail()
 pub var ticks_since_sample = 0
 pub var layout = window_layout()
@@ -26,6 +28,9 @@ pub live mix = mix_of(@band, @layout)
 
 // Whether letting go now would hand the swing over.
 pub live is_ready = @control is not :resting and @band.can_hand_over()
+
+// The sound that the firefly leads her to, if her instrument can do a tune's due step.
+pub live wanted: Sound? = tune_book.due?.sound_on(@instrument)
 
 task run {
   var last_frame = await Window.next_frame(), ticks_due = 0.0
@@ -44,6 +49,7 @@ fn tick(ticks_left: Int) {
   before = @band.player.whirl
   @band.tick(@control.target())
   tune_book.hear_tick(before, @band.player.whirl)
+  @firefly.tick(@band.player, @wanted)
   @ticks_since_sample = (@ticks_since_sample + 1) % ticks_per_sample
   if @ticks_since_sample == 0 { @trail.add(@mix) }
 }

@@ -57,6 +57,7 @@ test "the friends' notes make no step and no slip, and a tune leaves them soundi
   expect coach(tab) == "Tap a friend to free a hand."
   tab.click("Stop Otto's E5")
   expect coach(tab) == "Pick a starred instrument." and text_of(tab, ".rack .needed") == "Middle"
+  expect tab.count(css(".firefly")) == 0
 }
 
 test "a note is given only when a friend accepts it, and chords are still found" {

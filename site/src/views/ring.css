@@ -1,5 +1,5 @@
 /* Its parts come and go as she takes hold, and a touch on one that has gone never reaches the field. */
-.ring { pointer-events: none }
+.ring, .firefly { pointer-events: none }
 
 .track, .turn, .guide { fill: none; stroke: var(--cream); stroke-linecap: round }
 .track { stroke-width: 6; opacity: 0.18 }
@@ -13,8 +13,19 @@
 text { fill: var(--cream); text-anchor: middle; font: 600 38px var(--font-heading) }
 .invitation { font: italic 16px var(--font-heading) }
 
+.trail { fill: none; stroke: #eaff70; stroke-width: 4; stroke-linecap: round; stroke-dasharray: 0 8; opacity: 0.7 }
+.glow { fill: #eaff70; opacity: 0.35 }
+.wings { fill: white; opacity: 0.8 }
+.lamp { fill: #eaff70; stroke: var(--night); stroke-width: 1.5 }
+.head { fill: var(--night) }
+
+@media (prefers-reduced-motion: reduce) {
+  .firefly { visibility: hidden }
+}
+
 @media (prefers-reduced-motion: no-preference) {
   .ghost-pointer { animation: orbit 1s linear infinite }
+  .outshone { visibility: hidden }
 }
 
 @keyframes orbit { to { rotate: 360deg } }

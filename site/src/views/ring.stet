@@ -1,8 +1,9 @@
 // The ring over her head. It shows where to draw circles, and then fills with her steady turns.
+import ../firefly { Firefly }
 import ../hand { overhead }
 import ../player { Player }
 import ../streak { Streak, turns_needed }
-import ./svg { at }
+import ./svg { at, degrees }
 
 const radius = 50
 
@@ -15,7 +16,7 @@ fn filled(streak: Streak, turn: Int) -> F64 {
   if turn == streak.turns.size { 0.9 * streak.turn_fraction() } else { 0.0 }
 }
 
-pub view Ring(player: Player, is_held: Bool, is_ready: Bool) {
+pub view Ring(player: Player, is_held: Bool, is_ready: Bool, has_firefly: Bool) {
   live streak = player.streak
 
   <g
@@ -42,7 +43,8 @@ pub view Ring(player: Player, is_held: Bool, is_ready: Bool) {
       }
     } else {
       <circle class="guide" r={radius} pathLength="90"/>
-      <g class="ghost-pointer">
+      // Beside the firefly, this would show a second pace.
+      <g class="ghost-pointer" class.outshone={has_firefly}>
         <circle cx={radius} r="14" opacity="0.3"/><circle cx={radius} r="7"/>
       </g>
     }
@@ -52,5 +54,18 @@ pub view Ring(player: Player, is_held: Bool, is_ready: Bool) {
       <text class="invitation" y="-3">"hold and"</text>
       <text class="invitation" y="14">"circle"</text>
     }
+  </g>
+}
+
+// It flies head first, just outside the ring, where a finger that follows it won't cover it.
+pub view FireflyShape(firefly: Firefly) {
+  <g class="firefly" transform="translate({at(overhead)}) rotate({degrees(firefly.angle)})">
+    <g transform="translate({radius + 13} 0) scale(1 {if firefly.is_clockwise { 1 } else { -1 }})">
+      <path class="trail" d="M 0 0 Q 0 -24 -15 -41"/>
+      <circle class="glow" r="15"/>
+      <path class="wings" d="M 0 9 q -17 2 -13 -8 q 7 -2 13 8 q 17 2 13 -8 q -7 -2 -13 8"/>
+      <ellipse class="lamp" rx="6" ry="8"/>
+      <circle class="head" cy="10" r="4"/>
+    </g>
   </g>
 }

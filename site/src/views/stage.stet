@@ -4,7 +4,7 @@ import ../play
 import ../vector { Vector }
 import ./friends { Friends }
 import ./girl { Girl }
-import ./ring { Ring }
+import ./ring { FireflyShape, Ring }
 import ./scenery { Scenery }
 import ./sky { Sky }
 
@@ -41,8 +41,10 @@ pub view Stage() {
         player={play.band.player}
         is_held={play.control is not :resting}
         is_ready={play.is_ready}
+        has_firefly={play.wanted is not none}
       />
       <Girl player={play.band.player} voice={play.mix.own()}/>
+      if play.wanted is not none { <FireflyShape firefly={play.firefly}/> }
     </svg>
     if book.sounding is some(chord) { <p id="chord" key={chord.name}>{chord.title}</p> }
   </div>
