@@ -10,6 +10,7 @@ import ./whirl { Whirl }
 live saved = storage.slot("tune-book", Bests())
 
 pub var playing: Attempt? = none
+pub var is_cheering = false
 
 pub live due: Step? = @playing?.due()
 pub live finished_count = Tune.all.count(tune => best_of(tune) is not none)
@@ -45,4 +46,13 @@ fn finish_if_done() {
   @saved.change(it => it.record(played))
   toasts.show("You played {played.tune.title} with {slips_in_words(played.slips)}.", kind: :success)
   @playing = none
+  cheer()
+}
+
+action cheer() {
+  restart if running
+
+  @is_cheering = true
+  await sleep(3s)
+  @is_cheering = false
 }

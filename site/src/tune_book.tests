@@ -29,7 +29,9 @@ test "a finished tune goes in the book, and a worse try after a reload leaves it
   play_keys(tab, ["up", "up", "down", "down"])
   expect tab.is_visible("You played First steps with no slips.")
   expect text_of(tab, "#finished") == "1/5" and text_of(tab, "#goal") == "Try for Open fifth"
-  expect rung(tab) == "C4"
+  expect rung(tab) == "C4" and tab.count(css(".cheering")) == 4
+  wait(3s)
+  expect tab.count(css(".cheering")) == 0
 
   tab.reload()
   choose(tab, :first_steps)

@@ -2,6 +2,7 @@
 import ../band { Friend, Part }
 import ../placing { Spot, feet_of, held_end, raised_hand }
 import ../play
+import ../tune_book
 import ./portrait { Mood, Portrait }
 import ./svg { placement }
 import ./swung { Swung, color_of }
@@ -20,7 +21,13 @@ pub view Friends() {
   }
 }
 
+// A friend who has something to say about a handover leaves off cheering to say it.
 fn mood_of(friend: Friend) -> Mood {
+  mood = usual_mood_of(friend)
+  if tune_book.is_cheering and mood is :waiting | :playing { :cheering } else { mood }
+}
+
+fn usual_mood_of(friend: Friend) -> Mood {
   if play.band.kept_by(friend) is not none { return :playing }
   if play.band.next_free() != friend { return :waiting }
   if play.is_ready { return :eager }
@@ -40,6 +47,7 @@ view Standing(friend: Friend) {
     }
     if @mood == :eager { <Bubble words="Ready!"/> }
     if @mood == :doubtful { <Bubble words="Not yet!"/> }
+    if @mood == :cheering { <Bubble words="Bravo!"/> }
   </g>
 }
 

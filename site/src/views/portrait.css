@@ -7,7 +7,7 @@
 .cheeks { stroke: #f0565e; stroke-width: 5.5; opacity: 0.35 }
 
 @media (prefers-reduced-motion: no-preference) {
-  .eager { animation: hop 0.28s ease-out infinite alternate }
+  .eager, .cheering:not(.holding) { animation: hop 0.28s ease-out infinite alternate }
   .playing .head { animation: sway 1.6s ease-in-out infinite alternate }
   .doubtful .head { animation: sway 0.13s ease-in-out 6 alternate }
 }

@@ -3,7 +3,7 @@ import ../band { Friend }
 import ../vector { Vector }
 import ./svg { at }
 
-pub type Mood = waiting | eager | doubtful | playing
+pub type Mood = waiting | eager | doubtful | playing | cheering
 
 data Looks { skin: Literal, clothes: Literal, hair: Literal }
 
@@ -32,13 +32,13 @@ table fringe(friend: Friend) -> Str {
 // `hand` is where her swinging hand is, if she's holding something.
 pub view Portrait(friend: Friend, mood: Mood, hand: Vector?) {
   live looks = looks_of(friend)
-  live loose_hand = if mood == :eager {
+  live loose_hand = if mood is :eager | :cheering {
     Vector { x: 32.0, y: -84.0 }
   } else {
     Vector { x: 23.0, y: -25.0 }
   }
 
-  <g class="body {mood.name}">
+  <g class="body {mood.name}" class.holding={hand is not none}>
     <path class="legs" d="M -7 -26 V -2 h -4 M 7 -26 V -2 h 4"/>
     <g transform="scale(-1 1)"><Arm looks={@looks} hand={@loose_hand}/></g>
     <path fill={@looks.clothes} d="M -18 -21 Q -17 -57 0 -57 Q 17 -57 18 -21 Q 0 -16 -18 -21"/>
@@ -70,7 +70,7 @@ view Face(mood: Mood) {
   }
   match mood {
     :waiting | :playing => <path class="line" d="M -4 8 q 4 4 8 0"/>
-    :eager => <path class="line open" d="M -4.5 7 a 4.5 5 0 0 0 9 0 Z"/>
+    :eager | :cheering => <path class="line open" d="M -4.5 7 a 4.5 5 0 0 0 9 0 Z"/>
     :doubtful => <path class="line" d="M -4 10 l 8 -1.5"/>
   }
 }
