@@ -60,6 +60,18 @@ test "the gauge shows the note, the harmonic and the airspeed as the keys go up 
   expect rung(tab) == "silent"
 }
 
+test "the note's name is drawn in the ring, in front of her arm and the tube" {
+  set_time_limit(120s)
+  tab = open_page()
+  aim_for(tab, 2)
+  expect text_of(tab, ".note-name") == ""
+  wait(4s)
+
+  // SVG paints later things over earlier ones.
+  expect text_of(tab, ".sleeve ~ .held ~ .note-name") == "C4"
+  expect tab.bounding_box(css(".note-name")).overlaps(tab.bounding_box(css(".ring")))
+}
+
 test "the arrows repeat while they're held" {
   set_time_limit(120s)
   tab = open_page()

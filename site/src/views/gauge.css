@@ -31,12 +31,21 @@
   display: flex;
   align-items: center;
   justify-content: space-between;
-  padding: 0 12px;
+  padding: 0 6px;
   border-radius: 9px;
   background: var(--panel);
 }
-.winding span { position: relative; color: var(--cream); font-style: italic }
-.winding b { position: relative; color: var(--cream); font-weight: 600 }
+/* The stripes pass behind a plain patch under each word. */
+.winding span, .winding b {
+  position: relative;
+  padding: 0 6px;
+  border-radius: 6px;
+  background: var(--panel);
+  color: var(--cream);
+  line-height: 1.3;
+}
+.winding span { font-style: italic }
+.winding b { font-weight: 600 }
 .twist {
   position: absolute;
   top: 0;

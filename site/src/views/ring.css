@@ -1,5 +1,5 @@
 /* Its parts come and go as she takes hold, and a touch on one that has gone never reaches the field. */
-.ring, .firefly { pointer-events: none }
+.ring, .note-name, .firefly { pointer-events: none }
 
 .track, .turn, .guide { fill: none; stroke: var(--cream); stroke-linecap: round }
 .track { stroke-width: 6; opacity: 0.18 }
@@ -11,6 +11,7 @@
 .ghost-pointer { fill: var(--cream) }
 
 text { fill: var(--cream); text-anchor: middle; font: 600 38px var(--font-heading) }
+.note-name { stroke: var(--night); stroke-width: 6; stroke-linejoin: round; paint-order: stroke }
 .invitation { font: italic 16px var(--font-heading) }
 
 .trail { fill: none; stroke: #eaff70; stroke-width: 4; stroke-linecap: round; stroke-dasharray: 0 8; opacity: 0.7 }

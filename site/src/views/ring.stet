@@ -1,6 +1,7 @@
 // The ring over her head. It shows where to draw circles, and then fills with her steady turns.
 import ../firefly { Firefly }
 import ../hand { overhead }
+import ../notes { Note }
 import ../player { Player }
 import ../streak { Streak, turns_needed }
 import ./svg { at, degrees }
@@ -48,13 +49,16 @@ pub view Ring(player: Player, is_held: Bool, is_ready: Bool, has_firefly: Bool) 
         <circle cx={radius} r="14" opacity="0.3"/><circle cx={radius} r="7"/>
       </g>
     }
-    if player.whirl.sound() is some(:note(note)) {
-      <text y="13">{note.label()}</text>
-    } else if not is_held {
+    if not is_held and player.whirl.sound() is not some(:note(_)) {
       <text class="invitation" y="-3">"hold and"</text>
       <text class="invitation" y="14">"circle"</text>
     }
   </g>
+}
+
+// This is apart from the ring so that it can be drawn in front of her arm.
+pub view NoteName(note: Note) {
+  <text class="note-name" transform="translate({at(overhead)})" y="13">{note.label()}</text>
 }
 
 // It flies head first, just outside the ring, where a finger that follows it won't cover it.

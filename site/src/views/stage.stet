@@ -4,7 +4,7 @@ import ../play
 import ../vector { Vector }
 import ./friends { Friends }
 import ./girl { Girl }
-import ./ring { FireflyShape, Ring }
+import ./ring { FireflyShape, NoteName, Ring }
 import ./scenery { Scenery }
 import ./sky { Sky }
 
@@ -45,6 +45,7 @@ pub view Stage() {
       />
       <Girl player={play.band.player} voice={play.mix.own()}/>
       if play.wanted is not none { <FireflyShape firefly={play.firefly}/> }
+      if play.band.player.whirl.sound() is some(:note(note)) { <NoteName note={note}/> }
     </svg>
     if book.sounding is some(chord) { <p id="chord" key={chord.name}>{chord.title}</p> }
   </div>
