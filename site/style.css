@@ -85,11 +85,19 @@ dl.shortcuts { font-size: 0.85rem }
 
   /* It always has room for two lines, so that the picture doesn't jump under a finger. */
   .coach { display: grid; place-items: center; min-height: 2.6em; margin: 0; font-size: 1rem }
+
+  /* Down by her shoulders, they're clear of a tune's steps and the friends who cheer it. */
+  .toasts { --toasts-inset: auto 10px 186px 10px; width: auto; max-width: none }
 }
 
 @media (max-height: 480px) {
   .dock { gap: 4px 16px; padding: 2px 12px 6px }
   .coach { margin: 0; font-size: 0.95rem }
+  .toasts { --toasts-inset: 84px auto auto 12px; width: 38vw; min-width: 0 }
+}
+
+@media (max-width: 760px), (max-height: 480px) {
+  .toast { min-height: 0; padding: 2px 2px 2px 12px; font-size: 0.85rem; line-height: 1.15 }
 }
 
 /* Zoom leaves a window that's smaller than any phone's. The views' own sheets ask the same. */

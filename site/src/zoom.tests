@@ -1,6 +1,6 @@
-// The page in the very small window that a browser's zoom leaves.
+// The page on a phone, and in the very small window that a browser's zoom leaves.
 import test_tabs { BoundingBox, BrowserTab, becomes_true, css, open_blank_tab, role, wait }
-import ./gestures { aim_for, field, is_green, kept, open_page, stack, text_of }
+import ./gestures { aim_for, choose, field, is_green, kept, open_page, play_keys, stack, text_of }
 import ./instrument { instruments }
 
 with test_tabs
@@ -35,14 +35,21 @@ test "at 320 by 256 the instruments can be read, and every button is clear of th
   expect text_of(tab, "#goal") == "Try for Barbershop seventh"
 }
 
-// Common screens at 400% and at 300%.
-const windows = [(320, 256), (400, 300), (480, 270), (427, 341)]
+// Common screens at 400% and at 300%, and then phones either way up, a tablet and a laptop.
+const windows = [
+  (320, 256), (400, 300), (480, 270), (427, 341), (320, 568), (375, 553), (360, 640), (390, 844),
+  (568, 320), (844, 390), (768, 1024), (1024, 768),
+]
 
 // No two of these may overlap.
 const things = [
   ".ring", "h1", ".tools button", "aside button", "#goal", ".letters li", "#chord", ".notice",
-  ".toast", ".stop", ".name", ".coach", ".rack button", ".readout span",
+  ".toast", ".stop", ".name", ".coach", ".rack button", ".readout span", "#tune", ".steps",
+  ".bubble",
 ]
+
+// In the tall picture the friends stand by the corners of the ring's box, which are empty.
+const around_the_ring = [".stop", ".name", ".bubble"]
 
 fn expect_room_for_everything(tab: BrowserTab) {
   for (width, height) in windows {
@@ -54,6 +61,7 @@ fn expect_room_for_everything(tab: BrowserTab) {
       for box in tab.bounding_boxes(css(thing)) {
         expect 0.0 <= box.x <= F64(width) - box.width and 0.0 <= box.y <= F64(height) - box.height
         for (other, taken) in placed {
+          if width < height and other == ".ring" and around_the_ring.has(thing) { continue }
           if box.overlaps(taken) { panic("{thing} overlaps {other} at {width} by {height}") }
         }
 
@@ -109,4 +117,61 @@ test "the help and the chord book can be closed in a small window" {
   expect not tab.overflows_horizontally(css("dialog"))
   tab.click("Close")
   expect tab.count(css("dialog")) == 0
+}
+
+test "at 320 by 256 an old chord book is kept, and the due and next steps can be read" {
+  set_time_limit(240s)
+  tab = open_blank_tab()
+  tab.store(:local, "chord-book", `{"found":["c_major"]}`)
+  tab.visit("/")
+  tab.set_frame_rate(10)
+  tab.resize(320, 256)
+  expect text_of(tab, ".books b") == "1/10 | 0/5"
+  choose(tab, :taps)
+  aim_for(tab, 3)
+  wait(5s)
+  play_keys(tab, ["up", "down", "up"])
+  expect tab.is_visible(css(".due", text: "E5")) and tab.is_visible(css(".next", text: "C5"))
+  expect_room_for_everything(tab)
+
+  tab.resize(320, 256)
+  for instrument in instruments { tab.click(instrument.title()) }
+  for button in ["Chord book", "Close", "Tune book", "Close", "Mute", "Leave tune"] {
+    tab.click(button)
+  }
+
+  expect text_of(tab, "#goal") == "Try for Open fifth"
+}
+
+test "there's room for the widest steps, with a slip, a chord and its toast" {
+  set_time_limit(240s)
+  tab = open_page()
+  for (tube, harmonic) in [("Long tube", 5), ("Short tube", 2), ("Short tube", 5)] {
+    stack(tab, tube, harmonic)
+  }
+
+  choose(tab, :storm)
+  tab.press("4")
+  aim_for(tab, 2)
+  wait(14s)
+  tab.press("1")
+  expect becomes_true(9s, () => tab.is_visible("F major seventh is in your chord book."))
+  wait(600ms)
+  expect text_of(tab, "#tune, .due, .next") == "Storm 1 slip | give Bull | wind Hornet"
+  expect_room_for_everything(tab)
+  choose(tab, :first_steps)
+  expect_room_for_everything(tab)
+}
+
+test "there's room for a finished tune's toast and the cheers" {
+  set_time_limit(240s)
+  tab = open_page()
+  choose(tab, :first_steps)
+  tab.press("up")
+  wait(4s)
+  play_keys(tab, ["up", "up", "down"])
+  tab.press("down")
+  expect becomes_true(3s, () => tab.is_visible("You played First steps with no slips."))
+  expect_room_for_everything(tab)
+  expect tab.count(css(".bubble")) == 4
 }

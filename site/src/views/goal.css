@@ -59,20 +59,24 @@ aside {
 .tunes { grid-template-columns: minmax(0, 1fr) }
 
 @media (max-width: 760px), (max-height: 480px) {
-  aside { top: 8px; right: 12px; gap: 4px }
+  aside { top: 8px; right: 12px; gap: 4px; --beside-tools: calc(100vw - 204px) }
   .words { display: none }
   .books { gap: 4px }
   .open { gap: 4px; padding: 0 7px }
-  #goal { font-size: 0.95rem }
+  #goal { max-width: var(--beside-tools); font-size: min(0.95rem, 4vw); text-align: end }
   .letters { flex-wrap: wrap; justify-content: end; gap: 3px; max-width: 40vw }
   .page { gap: 6px; padding: 6px 8px; font-size: 0.85rem }
   .letters li { width: 24px; height: 24px; font-size: 0.75rem }
 }
 
+@media (max-width: 760px) and (orientation: portrait) {
+  .letters { max-width: 60vw }
+}
+
 @media (max-width: 567px) and (max-height: 319px), (max-width: 479px) and (min-aspect-ratio: 1) {
   aside { top: 4px; right: 6px; gap: 2px }
   .open { height: 28px; min-height: 0; padding: 0 8px; font-size: 0.8rem }
-  #goal { font-size: 0.8rem }
+  #goal { max-width: none; font-size: 0.8rem }
   .letters { gap: 2px }
   .letters li { width: 18px; height: 18px; font-size: 0.65rem; line-height: 1 }
 }

@@ -43,6 +43,15 @@ h1 em { font-weight: 400; color: var(--sharp) }
   h1 { font-size: min(1.15rem, 4.7vw) }
 }
 
+/* The one that stays has to be clear of a tune's steps. */
+@media (max-width: 760px) and (orientation: portrait) {
+  p.notice { top: auto; bottom: 226px; padding: 6px 12px; font-size: 0.85rem }
+}
+
+@media (max-height: 480px) and (orientation: landscape) {
+  .notice { top: 84px; left: 12px; translate: none; max-width: 38vw }
+}
+
 @media (max-width: 567px) and (max-height: 319px), (max-width: 479px) and (min-aspect-ratio: 1) {
   header { top: 4px; left: 6px }
   h1 { display: none }

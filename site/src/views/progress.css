@@ -36,3 +36,31 @@
 .steps .next { border: 2px dashed var(--dim); color: var(--cream) }
 .steps i { position: absolute; inset: 0 auto 0 0; background: #a85a14 }
 .steps span { position: relative }
+
+@media (max-width: 1000px), (max-height: 480px) {
+  .steps { gap: 2px; max-width: 60vw }
+  .steps li { padding: 0 2px; border-radius: 7px; font-size: 0.75rem; line-height: 18px }
+}
+
+@media (max-width: 760px), (max-height: 480px) {
+  .heading { flex-wrap: wrap; gap: 2px 8px; min-height: 28px; max-width: var(--beside-tools) }
+  #tune { font-size: min(0.95rem, 4vw) }
+  .leave { height: 24px; padding: 0 8px; font-size: 0.75rem }
+}
+
+@media (max-height: 480px) {
+  .steps { max-width: 40vw }
+}
+
+/* A second row would reach the friends. */
+@media (max-height: 619px) and (orientation: portrait) {
+  .steps li:not(.due, .next) { display: none }
+}
+
+@media (max-width: 567px) and (max-height: 319px), (max-width: 479px) and (min-aspect-ratio: 1) {
+  .heading { flex-direction: column; align-items: end }
+  #tune { font-size: 0.8rem }
+  .steps { flex-wrap: nowrap; max-width: none }
+  .steps li { padding: 0 1px; font-size: 0.7rem; line-height: 13px }
+  .steps li:not(.due, .next) { display: none }
+}
