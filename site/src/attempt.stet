@@ -35,7 +35,11 @@ pub fn Attempt.new(tune: Tune) -> Attempt {
 }
 
 pub fn Attempt.due(self) -> Step? {
-  claim result == @tune.steps().get(@steps_done)
+  claim if @steps_done < @tune.steps().size {
+    result == @tune.steps()[@steps_done]
+  } else {
+    result is none
+  }
 
   @tune.steps().get(@steps_done)
 }

@@ -30,10 +30,9 @@ pub fn hear_tick(before: Whirl, after: Whirl) {
   finish_if_done()
 }
 
-// A friend has accepted her swing.
+// A friend has accepted her swing. If that ends the tune, the next tick finishes it.
 pub fn hear_handover(sound: Sound) {
   if edit @playing is some(played) { played.give(sound) }
-  finish_if_done()
 }
 
 pub fn restart_timings() {

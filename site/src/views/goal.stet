@@ -18,7 +18,12 @@ pub view Goal() {
         <span class="words">"Chord book"</span>
         <b id="found">"{book.found_count}/{Chord.all.size}"</b>
       </button>
-      <button id="tune-book" class="open" aria-label="Tune book" on.click={@is_tune_book_open = true}>
+      <button
+        id="tune-book"
+        class="open"
+        aria-label="Tune book"
+        on.click={@is_tune_book_open = true}
+      >
         <Icon name={icons.music}/>
         <span class="words">"Tune book"</span>
         <b id="finished">"{tune_book.finished_count}/{Tune.all.size}"</b>
@@ -101,7 +106,9 @@ view TuneBook(on.close) {
           <Icon name={if best is none { icons.circle_dashed } else { icons.circle_check }}/>
           <span>
             "{tune.title} ({tune.played_on})"
-            <small id="steps-of-{tune.name}">{tune.steps().map(step => step.label()).join(", ")}</small>
+            <small id="steps-of-{tune.name}">
+              {tune.steps().map(step => step.label()).join(", ")}
+            </small>
             if best is some(words) { <small class="best">{words}</small> }
           </span>
         </button>

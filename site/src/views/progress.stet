@@ -5,7 +5,9 @@ import ./tap_button { TapButton }
 
 pub view Progress(played: Attempt) {
   <div class="heading">
-    <p id="tune" role="status">"{played.tune.title} "<small>{slips_in_words(played.slips)}</small></p>
+    <p id="tune" role="status">
+      "{played.tune.title} "<small>{slips_in_words(played.slips)}</small>
+    </p>
     <TapButton
       class="leave"
       on.press={
