@@ -72,6 +72,18 @@ test "a second finger mutes and unmutes while the swing goes on, and so does a l
   expect is_muted(tab)
 }
 
+test "a finger plays a tune, and a second one leaves it while the swing goes on" {
+  set_time_limit(120s)
+  tab = open_touch_screen()
+  tab.tap("Tune book")
+  tab.tap("First steps")
+  hold(tab)
+  swing_until(tab, () => text_of(tab, ".steps .done") == "C4")
+  tap_with_second(tab, "Leave tune")
+  expect text_of(tab, "#goal") == "Try for Open fifth"
+  expect is_held(tab) and text_of(tab, "#sound") == "Harmonic 2 · 264 Hz"
+}
+
 // What else is down while a finger taps a button.
 type Company = nothing | mouse | swinging | lifts_first | lands_second | resting_on_the_dock
 

@@ -1,4 +1,5 @@
-// The tune book: which tunes she has finished, and the one that she's playing.
+// The tune book: which tunes she has finished, and the one that she's playing. A tune mustn't
+// change anyone's swing, so this is only told what happens, and doesn't import `play`.
 import storage
 import widgets/toasts
 import ./attempt { Attempt }

@@ -179,3 +179,35 @@ test "the stars mark the due step's instruments and its one rung, and then the c
   tab.click("Leave tune")
   expect text_of(tab, ".ladder .needed") == "C4 | G4 | C5 | G5 | C6"
 }
+
+test "the same keys make the same sounds and handovers, with a tune or without" {
+  set_time_limit(240s)
+  (plain, tuneful) = (open_page(), open_page())
+  choose(tuneful, :first_steps)
+  for key in ["up", "h", "up", "h", "up", "up", "up", "down", "down", "x"] {
+    plain.press(key)
+    tuneful.press(key)
+    wait(4s)
+    expect text_of(plain, "#sound, .stop") == text_of(tuneful, "#sound, .stop")
+  }
+
+  expect text_of(tuneful, "#finished") == "1/5"
+}
+
+test "two tabs that play a tune at once keep the better score, though the worse comes last" {
+  set_time_limit(240s)
+  (better, worse) = (open_page(), open_page())
+  for tab in [better, worse] { choose(tab, :first_steps) }
+  aim_for(better, 2)
+  aim_for(worse, 3)
+  wait(6s)
+  play_keys(worse, ["down"])
+  for key in ["up", "up", "down", "down"] {
+    better.press(key)
+    wait(500ms)
+    play_keys(worse, [key])
+  }
+
+  expect worse.is_visible("You played First steps with 1 slip.")
+  expect worse.stored(:local, "tune-book") == `{"fewest_slips":[["first_steps",0]]}`
+}
