@@ -2,8 +2,8 @@
 
 A toy for a web page. You stand on a hillside at sunset and swing ribbed tubes, which climb through
 their notes, and slats on cords, which growl. Four friends will each take over a steady swing, so
-you can stack up a chord, and there's a book of ten chords to find. Every sound is synthesized as
-you play, and it's best in headphones.
+you can stack up a chord, and there are ten chords to find and five tunes to play. Every sound is
+synthesized as you play, and it's best in headphones.
 
 It's written in Stet, whose pages are experimental. It has been tried only in Chromium.
 
@@ -20,8 +20,8 @@ It's written in Stet, whose pages are experimental. It has been tried only in Ch
   keeps it up, and you get a fresh one. Tap a friend to stop them.
 - **Watch the sky.** What your left ear heard flows left, and what your right ear heard flows
   right. Height is pitch and thickness is loudness. The ribbons are left out for reduced motion.
-- **On a touch screen,** a second finger can tap an instrument, a friend, Mute or Stop all while the
-  first goes on swinging.
+- **On a touch screen,** a second finger can tap an instrument, a friend, Mute, Stop all or Leave
+  tune while the first goes on swinging.
 - **Without a pointer,** ↑ and ↓ stir faster and slower, H hands over, X stops all the friends, and
   1 to 5 choose an instrument. The keys only move the hand, so the same rules apply. ↑ and ↓ repeat
   while they're held, but H offers the swing once for each press.
@@ -112,9 +112,25 @@ outside, the count starts again from nothing, as it does for a new note.
 
 **A tune's steps are done in order, one at a time, and only by her own swing.**
 
+- *Proved:* a tune starts with nothing done, and no call skips a step, undoes one or forgets a slip.
+  Given a swing at each tick, the due step is done exactly when its note has lasted 240 unbroken
+  ticks since it came due, or its slat reverses while growling. A "give" is done exactly when the
+  sound that's handed over is the one named. A slip is exactly 480 unbroken ticks of another note
+  that hasn't already done a step or made a slip. Restarting the timings changes nothing else.
+- *Only tested:* that the page gives the tune her swing and never a friend's, tells it only of
+  accepted handovers, and restarts the timings when it's hidden. So are the tunes' steps and the
+  notes' names.
+
 **A tune never changes what sounds, or when a handover is accepted.**
 
+- *Only tested:* the same keys give the same sounds and handovers with a tune and without, and
+  starting, finishing and leaving keep the swings. The band's rules know nothing of tunes.
+
 **Only a finished tune is recorded, and its best never gets worse.**
+
+- *Proved:* recording an unfinished tune changes nothing. A finished one leaves the lower of its
+  slips and its old best, and no other tune's best changes. No method loses a best or raises it.
+- *Only tested:* that the page saves the book and reads it back, with two tabs open too.
 
 The pointer needs a screen of at least 15 frames a second. On a slower one, or with a pointer that
 reports only 15 to 20 times a second, the swing may be slower than her circles.
@@ -122,14 +138,15 @@ reports only 15 to 20 times a second, the swing may be slower than her circles.
 The proofs are about calls that return. Indexes and sums that aren't proved safe are checked at run
 time, and so is the page's assumption that a friend keeps what she takes.
 
-No claim covers what's drawn, the chord book, the frame loop, or the rest of the handling of the
-pointer and the keys. Page tests play those and read back the gauges, tags and ribbons. Two scripts
+No claim covers what's drawn, the chord book, the coach, the stars, the firefly, the frame loop, or
+the rest of the handling of the pointer and the keys.
+Page tests play those and read back the gauges, tags and ribbons. Two scripts
 listen to the built page in real time. test/speakers.mjs hears a note, both slats, Mute and a hidden
 tab. test/ears.mjs hears the sound wheel and waver with the drawn tip, and all five voices at once,
 with each friend on her own side. A third, test/no_audio.mjs, checks that a browser with no audio
 says so and can still be played, and test/tap_after_swing.mjs that a tap straight after a swing isn't
-lost. Page tests check that nothing overlaps in four zoomed windows, from 320 by 256 up. Nothing
-checks the echo's length, or that it sounds pleasant.
+lost. Page tests check that nothing overlaps in twelve windows, from 320 by 256 through phones to a
+laptop, with a tune and without. Nothing checks the echo's length, or that it sounds pleasant.
 
 ## Choices where the brief is silent
 
@@ -143,21 +160,31 @@ checks the echo's length, or that it sounds pleasant.
 - A touch that's cut short, or a window that loses the focus, hands nothing over. A hidden tab is
   paused and silent.
 - A second finger's tap acts as it lifts, unless it has slid over 15 pixels. It doesn't open the
-  help or the chord book, which would cover the swing.
+  help or either book, which would cover the swing.
 - A window that's smaller than a phone's, such as 320 by 256 at 400% zoom, leaves out the title and
   the instruments' pictures, and shows only the latest toast. Under 256 pixels high, things may
   still overlap.
 - A chord counts in any octave, once it has been held for a second and a half with no stray note.
   Hiding the tab starts that time again. The book is kept in this browser.
+- Hiding the tab doesn't break a note off. One that she has just done, or that has already been a
+  slip, makes no slip when the tab comes back.
+- Steady turns from before a "give" came due still count toward its handover.
+- The firefly turns back once her hand and the swing have both gone the other way for a third of a
+  second. It's clockwise again when they stop. While it's out, the resting ring's own dot is hidden.
+- The coach is green only while it says "Steady!", though the ring may be green at other times.
+- The friends cheer for three seconds, but one who has "Ready!" or "Not yet!" to say says that.
+- A zoomed window, or an upright phone under 620 pixels high, shows only the due and next steps.
+- A book that can't be read is an empty one.
 
 ## The code
 
 | In site/src | |
 |-|-|
 | tube, slat, streak, band, ears | The rules above, with their claims |
+| tunes, attempt, bests | The tunes and their rules, with their claims |
 | hand, whirl, player, control | The swing, which moves in 240 ticks a second |
-| mix, ribbons, chords, coach | What's heard, and what's shown and said about it |
-| play, book, commands | The page's state, and what changes it |
+| mix, ribbons, chords, coach, firefly | What's heard, and what's shown and said about it |
+| play, book, tune_book, commands | The page's state, and what changes it |
 | audio/ | The synthesizer, which runs on the audio thread, and its wiring |
 | views/ | The picture, in SVG, and the controls |
 
