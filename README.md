@@ -15,7 +15,8 @@ It's written in Stet, whose pages are experimental. It has been tried only in Ch
 ## How to play
 
 - **Press and hold on the picture, and draw circles.** Their pace matters more than their size.
-  About one turn a second gives the lowest note, and faster gives higher ones.
+  About one turn a second gives the lowest note, and faster gives higher ones. A note holds on as
+  you slow a little, and only then gives way to the one under it.
 - **Make three steady turns, and let go** while the ring is green. A friend catches the swing and
   keeps it up, and you get a fresh one. Tap a friend to stop them.
 - **Watch the sky.** What your left ear heard flows left, and what your right ear heard flows
@@ -46,7 +47,11 @@ chord to try for. Leave tune, choosing a chord or reloading abandons it.
 
 ## The rules
 
-**A tube sounds a whole-numbered harmonic, which its airspeed chooses.**
+**A tube sounds a whole-numbered harmonic, which its airspeed chooses.** A note comes in at its
+threshold, and holds on until the airspeed is more than 1 m/s below that. Then it gives way to the
+note under it, which holds on in the same way. A note that's holding on is that note in every way,
+though the needle shows the true airspeed. A tube is always silent below its lowest threshold, so
+its lowest note doesn't hold on. A fresh tube remembers nothing of the last one.
 
 - *Proved:* the harmonic is the highest whose threshold has been reached, a tube has none exactly
   when it's below the lowest threshold, and more airspeed never gives a lower one. Each of the five
@@ -151,6 +156,8 @@ laptop, with a tune and without. Nothing checks the echo's length, or that it so
 ## Choices where the brief is silent
 
 - Tubes sound harmonics 2 to 8. Like a real whirly tube, they never sound the fundamental.
+- The lowest note has no note under it to give way to, and the brief says that a tube is silent below
+  the lowest threshold. So it stops there, and circles right at that edge still make it come and go.
 - A note fades in 90 ms, and an echo follows it for up to 1.6 s. No new sound is made below the
   threshold.
 - The waver is about a third of its real size, so that it doesn't blur neighboring notes.
