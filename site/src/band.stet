@@ -132,7 +132,7 @@ pub fn Band.tick(edit self, target: Vector?) {
     @player.whirl.airspeed,
   )
 
-  // Every swing that's still in someone's hand has kept to the slat's rule.
+  // Every swing that's still in someone's hand has kept to the tube's rule or the slat's.
   claim @player.whirl.follows(old @player.whirl)
   claim every friend: Friend {
     if @whirl_of(friend) is some(whirl) {

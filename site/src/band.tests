@@ -2,6 +2,7 @@ import ./air { ticks_per_second }
 import ./instrument { instruments }
 import ./notes { Note }
 import ./stirring { change_of_pace, circles }
+import ./tube { Tube }
 
 pub fn stir(edit band: Band, pace: F64, seconds: Int) {
   for place in circles(pace, seconds) { band.tick(place) }
@@ -56,6 +57,44 @@ test "a friend who's stopped is free at once, and soon puts her tube down" {
   expect band.next_free() == :ines and band.part_of(:ines) is not none
   rest(edit band, 5)
   expect band.part_of(:ines) is none and band.kept_by(:kofi) == short(3)
+}
+
+// A slow model of holding on, which goes a rung at a time. It has 0 for silence.
+fn modeled_harmonic(tube: Tube, before: Int, airspeed: Int) -> Int {
+  if airspeed < 2 * tube.step { return 0 }
+  var harmonic = max(before, 2)
+  while harmonic < 8 and airspeed >= (harmonic + 1) * tube.step { harmonic += 1 }
+  while harmonic * tube.step - airspeed > 100 { harmonic -= 1 }
+  harmonic
+}
+
+fn harmonic_of(whirl: Whirl) -> Int {
+  if whirl.sound() is some(:note(note)) { note.harmonic } else { 0 }
+}
+
+test "her tube follows the model of holding on, however her pace changes" (paces: [i8; 8]) {
+  for tube in Tube.all {
+    var band = Band(:tube(tube)), modeled = 0
+    for place in paces.flat_map(pace => circles(1.0 + F64(pace).abs() / 50.0, 3)) {
+      band.tick(place)
+      modeled = modeled_harmonic(tube, modeled, band.player.whirl.airspeed)
+      expect harmonic_of(band.player.whirl) == modeled
+    }
+  }
+}
+
+test "a friend's tube follows the model of holding on as it winds down" {
+  tube = each(Tube.all)
+  var band = Band(:tube(tube)), modeled = 8
+  stack(edit band, :tube(tube), 3.6)
+  band.stop(:ines)
+  while band.part_of(:ines) is some(part) {
+    modeled = modeled_harmonic(tube, modeled, part.whirl.airspeed)
+    expect harmonic_of(part.whirl) == modeled
+    band.tick(none)
+  }
+
+  expect modeled == 0
 }
 
 test "a friend's slat goes on winding up and reversing" {

@@ -1,7 +1,6 @@
-// What can be swung, and what it sounds at each airspeed.
-import ./air { Airspeed }
+// What can be swung, and the sounds that it can make.
 import ./notes { Note, notes_of }
-import ./slat { Slat, growl_threshold }
+import ./slat { Slat }
 import ./tube { Tube }
 
 pub type Instrument = tube(Tube) | slat(Slat)
@@ -42,21 +41,5 @@ pub fn Instrument.sounds(self) -> List<Sound> {
   match self {
     :tube(tube) => notes_of(tube).map(note => Sound.note(note))
     :slat(slat) => [:growl(slat)]
-  }
-}
-
-pub fn Instrument.sound_at(self, airspeed: Airspeed) -> Sound? {
-  claim match self {
-    :tube(tube) => match tube.harmonic_at(airspeed) {
-      some(harmonic) => result == Sound.note(Note { tube, harmonic })
-      none => result is none
-    }
-    :slat(slat) => result == if airspeed < growl_threshold { none } else { Sound.growl(slat) }
-  }
-
-  match self {
-    :tube(tube) => :note(Note { tube, harmonic: try tube.harmonic_at(airspeed) })
-    :slat(slat) if airspeed >= growl_threshold => :growl(slat)
-    :slat(_) => none
   }
 }

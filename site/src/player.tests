@@ -59,16 +59,13 @@ test "the swing settles at the hand's pace, whichever way and however wide the c
   // It's near that pace in five seconds, but may then slip a turn before it falls into step.
   path = held(circles(pace, 18, radius: each(20.0, 60.0, 120.0)))
   _ = sung(edit player, path[..15 * ticks_per_second])
-  lately = sung(edit player, path[15 * ticks_per_second..])
+  expect sung(edit player, path[15 * ticks_per_second..]).size == 1
 
   // That's within 50 cm/s for the short tube.
   radians_a_second = F64(player.whirl.airspeed) / player.whirl.length()
   expect radians_a_second.is_near(pace.abs() * tau, 50.0 / 130.0)
   expect (player.whirl.rate > 0.0) == (pace > 0.0)
-
-  // This pace puts the long tube on the edge between two notes, and a broken note isn't steady.
-  is_on_an_edge = player.whirl.instrument == :tube(:long) and pace == -1.4
-  expect player.streak.is_steady() == not (is_on_an_edge and lately.size > 1)
+  expect player.streak.is_steady()
 }
 
 test "every note can be held with a pointer, at any frame rate from 15 up" {
@@ -82,6 +79,26 @@ test "every note can be held with a pointer, at any frame rate from 15 up" {
     var player = Player(:tube(tube))
     _ = sung(edit player, grasped(places, ticks_per_frame))
     expect harmonic(player) == harmonic_wanted and player.streak.is_steady()
+  }
+}
+
+test "even circles don't flicker at any edge between two notes, at 15 frames a second or 60" {
+  set_time_limit(120s)
+  (tube, upper) = (each(Tube.all), each(3..=8))
+  for (radius, ticks_per_frame) in [(20.0, 4), (50.0, 4), (50.0, 16), (reach, 4)] {
+    // These paces are from under where the upper note gives way to over where it comes in.
+    for airspeed in tube.threshold(upper) - 130..=tube.threshold(upper) + 110 by 20 {
+      radians_a_frame = F64(airspeed * ticks_per_frame) / F64(tube.centimeters) * tick_seconds
+      places = List.filled_by(30 * ticks_per_second / ticks_per_frame, frame => {
+        overhead + heading(radians_a_frame * F64(frame)) * radius
+      })
+
+      var player = Player(:tube(tube))
+      path = grasped(places, ticks_per_frame)
+      _ = sung(edit player, path[..20 * ticks_per_second])
+      expect sung(edit player, path[20 * ticks_per_second..]).size == 1
+      expect player.streak.is_steady()
+    }
   }
 }
 

@@ -3,6 +3,7 @@ import math { tau }
 import ./air { Airspeed, tick_seconds, top_airspeed }
 import ./hand { Hand }
 import ./instrument { Instrument, Sound }
+import ./notes { Note }
 import ./slat { Cord, growl_threshold, is_one_tick }
 import ./streak { Step, full_turn }
 import ./tube { Harmonic }
@@ -33,22 +34,32 @@ pub type Whirl {
   pub readonly rate: F64 = 0.0,
   // This is the airspeed before it's rounded.
   flow: F64 = 0.0,
+  // A tube's note holds on, so the airspeed alone doesn't say which it is.
+  harmonic: Harmonic? = none,
 }
   // A slat always has its own cord, and a tube has none.
   claim match @instrument {
     :slat(slat) => @cord is some(cord) and cord.slat == slat
     :tube(_) => @cord is none
   }
-  // Whoever is swinging it, and however slowly, the slat's rule holds.
+  // A tube's note is one that would go on sounding at this airspeed.
+  claim if @instrument is :tube(tube) { @harmonic == tube.harmonic_after(@harmonic, @airspeed) }
+  // Whoever is swinging it, and however slowly, the tube's rule and the slat's hold.
   claim every method { @follows(old self) }
 
-// Whether this is the same instrument one tick later, with any cord wound by the slat's rule.
+// Whether this is the same instrument one tick later, with any note chosen by the tube's rule, and
+// any cord wound by the slat's.
 pub spec fn Whirl.follows(self, before: Whirl) -> Bool {
   @instrument == before.instrument
+    and (if @instrument is :tube(tube) {
+      @harmonic == tube.harmonic_after(before.harmonic, @airspeed)
+    })
     and if before.cord is some(was) { @cord is some(cord) and is_one_tick(was, cord, @airspeed) }
 }
 
-pub spec fn Whirl.is_at_rest(self) -> Bool { @airspeed == 0 and @flow == 0.0 and @rate == 0.0 }
+pub spec fn Whirl.is_at_rest(self) -> Bool {
+  @airspeed == 0 and @flow == 0.0 and @rate == 0.0 and @harmonic is none
+}
 
 pub fn Whirl.new(instrument: Instrument) -> Whirl {
   claim result.instrument == instrument and result.is_at_rest()
@@ -58,19 +69,35 @@ pub fn Whirl.new(instrument: Instrument) -> Whirl {
 }
 
 pub fn Whirl.sound(self) -> Sound? {
-  // Most of the other claims go by this, so it has to be the swing's own airspeed that chooses.
+  // Most of the other claims go by this, so it has to be the note that the tube's rule has chosen.
   claim match @instrument {
-    :tube(tube) => every harmonic: Harmonic {
-      (result is some(:note(note)) and harmonic <= note.harmonic)
-        == (tube.threshold(harmonic) <= @airspeed)
+    :tube(tube) => match @harmonic {
+      some(harmonic) => result == Sound.note(Note { tube, harmonic })
+      none => result is none
     }
     :slat(_) => (result is none) == (@airspeed < growl_threshold)
+  }
+
+  // A tube is silent just when it's below its lowest threshold. Otherwise it's never under a note
+  // that the airspeed has reached, or on one whose threshold is over 1 m/s away.
+  claim if @instrument is :tube(tube) {
+    (result is none) == (@airspeed < tube.threshold(2)) and every harmonic: Harmonic {
+      if result is some(:note(note)) and harmonic <= note.harmonic {
+        tube.threshold(harmonic) - 100 <= @airspeed
+      } else {
+        @airspeed < tube.threshold(harmonic)
+      }
+    }
   }
 
   // An instrument in still air is silent, and none makes another's sound.
   claim if result is some(sound) { @airspeed > 0 and sound.instrument() == @instrument }
 
-  @instrument.sound_at(@airspeed)
+  match @instrument {
+    :tube(tube) => :note(Note { tube, harmonic: try @harmonic })
+    :slat(slat) if @airspeed >= growl_threshold => :growl(slat)
+    :slat(_) => none
+  }
 }
 
 pub fn Whirl.length(self) -> F64 { F64(@instrument.centimeters()) }
@@ -100,6 +127,7 @@ fn Whirl.strongest_tug(self) -> F64 { max(3.0 - 0.7 * @rate.abs(), 0.09 * @rate.
 // One tick in a friend's hand, which holds the air exactly as it was handed over.
 pub fn Whirl.keep_up(edit self) {
   claim @instrument == old @instrument and @airspeed == old @airspeed
+  claim @sound() == old @sound()
 
   @rate = (@flow / @length()).copysign(@rate)
   @turn()
@@ -118,6 +146,7 @@ fn Whirl.push(edit self, force: F64) {
   @rate = (@rate + (force + @weight() - @drag()) * tick_seconds).clamp(-top_rate, top_rate)
   @flow += (@rate.abs() * @length() - @flow) * tick_seconds / air_lag_seconds
   @airspeed = @flow.to_int_clamped(0, top_airspeed)
+  if @instrument is :tube(tube) { @harmonic = tube.harmonic_after(@harmonic, @airspeed) }
   @turn()
 }
 

@@ -32,7 +32,8 @@ fn describe(whirl: Whirl) -> Text {
   }
 }
 
-// The rungs are a step of airspeed each, so the needle is always over the one that's sounding.
+// The rungs are a step of airspeed each, so the needle is over the one that's sounding, or just
+// short of it while that note holds on.
 view Ladder(tube: Tube, airspeed: Airspeed, sound: Sound?) {
   live percent = min(100.0 * F64(airspeed) / F64((highest_harmonic + 1) * tube.step), 100.0)
 
