@@ -1,7 +1,7 @@
 import math { tau }
 import test_tabs { BrowserTab, becomes_true, css, open_blank_tab, role, wait }
 import ./control { Control, Stirrer }
-import ./gestures { aim_for, circle, field, numbers_in, open_page, press, text_of }
+import ./gestures { aim_for, circle, field, numbers_in, open_page, press, rung, text_of }
 import ./player { Player }
 import ./vector { Vector }
 
@@ -33,8 +33,6 @@ test "circles swing the tube even far from her hand" {
   circle(tab, 1.5, 4, center: corner)
   expect is_sounding(tab)
 }
-
-fn rung(tab: BrowserTab) -> Text { text_of(tab, ".ladder [aria-current=true]") }
 
 test "the gauge shows the note, the harmonic and the airspeed as the keys go up and down" {
   set_time_limit(120s)

@@ -62,6 +62,8 @@ pub fn aim_for(tab: BrowserTab, harmonic: Int) {
 
 pub fn text_of(tab: BrowserTab, selector: Str) -> Text { tab.texts(css(selector)).join(" | ") }
 
+pub fn rung(tab: BrowserTab) -> Text { text_of(tab, ".ladder [aria-current=true]") }
+
 pub fn coach(tab: BrowserTab) -> Text { text_of(tab, ".coach") }
 
 // The gauge's airspeed, in meters a second.

@@ -44,6 +44,20 @@ test "a full band has five voices in order, and a friend who's stopped runs down
   expect mix_of(band, :wide).voices.map(voice => voice is none) == [true, false, false, false, true]
 }
 
+test "a note that's holding on has its own pitch and strength, in her hand and then a friend's" {
+  var band = Band(:tube(:short))
+  stir(edit band, 1.82, 8)
+  plain = mix_of(band, :wide).own() else panic("she's sounding")
+  stir(edit band, 1.58, 10)
+  expect band.player.whirl.airspeed < 1320
+  own = mix_of(band, :wide).own()
+  expect band.hand_over() == :ines
+  rest(edit band, 60)
+  for voice in [own, mix_of(band, :wide).voices[1]] {
+    expect voice?.hertz == 528.0 and voice?.strength == plain.strength
+  }
+}
+
 test "each friend is heard on the side where she stands" {
   var band = Band(:tube(:short))
   for pace in [1.0, 1.4, 1.8, 2.2] { stack(edit band, :tube(:short), pace) }

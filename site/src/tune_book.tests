@@ -1,11 +1,12 @@
 import test_tabs { BrowserTab, becomes_true, css, open_blank_tab, wait }
-import ./gestures { aim_for, choose, coach, is_green, kept, open_page, play_keys, stack, text_of }
+import ./gestures {
+  aim_for, choose, coach, is_green, kept, open_page, play_keys, rung, stack, text_of,
+}
 
 with test_tabs
 
 fn done(tab: BrowserTab) -> Int { tab.count(css(".steps .done")) }
 fn due_step(tab: BrowserTab) -> Text { text_of(tab, ".steps .due") }
-fn rung(tab: BrowserTab) -> Text { text_of(tab, ".ladder [aria-current=true]") }
 
 test slips_in_words {
   0 => "no slips"
