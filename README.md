@@ -15,8 +15,8 @@ It's written in Stet, whose pages are experimental. It has been tried only in Ch
 ## How to play
 
 - **Press and hold on the picture, and draw circles.** Their pace matters more than their size.
-  About one turn a second gives the lowest note, and faster gives higher ones. A note holds on as
-  you slow a little, and only then gives way to the one under it.
+  About one turn a second gives the lowest note, and faster gives higher ones. Every note but the
+  lowest holds on as you slow a little, before it gives way to the one under it.
 - **Make three steady turns, and let go** while the ring is green. A friend catches the swing and
   keeps it up, and you get a fresh one. Tap a friend to stop them.
 - **Watch the sky.** What your left ear heard flows left, and what your right ear heard flows

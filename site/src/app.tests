@@ -230,6 +230,7 @@ test "the help lists the keys, and they do nothing while it's open" {
   tab = open_page()
   tab.click("How to play")
   expect tab.is_visible("Hand the swing to a friend")
+  expect tab.has_text(css("dialog"), "Every note but the lowest holds on as you slow a little")
   tab.press("1")
   tab.press("escape")
   expect tab.count(css("dialog")) == 0 and text_of(tab, ".rack [aria-pressed=true]") == "Short"

@@ -13,6 +13,7 @@ pub view Help(on.close) {
     <p>
       <b>"Tubes "</b>
       "are silent until the air in them is fast enough, and then climb their harmonics in steps. "
+      "Every note but the lowest holds on as you slow a little, before it gives way to the one under it. "
       <b>"Slats "</b>
       "growl as they spin, and turn back each time the cord is wound tight."
     </p>
