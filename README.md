@@ -53,15 +53,18 @@ note under it, which holds on in the same way. A note that's holding on is that 
 though the needle shows the true airspeed. A tube is always silent below its lowest threshold, so
 its lowest note doesn't hold on. A fresh tube remembers nothing of the last one.
 
-- *Proved:* the harmonic is the highest whose threshold has been reached, a tube has none exactly
-  when it's below the lowest threshold, and more airspeed never gives a lower one. Each of the five
-  voices in the mix is that of its own swing: a note has just that multiple of the fundamental and
-  at least half strength, a growl has its own cord's frequency, and a silent swing or an empty hand
-  has no voice. The synthesizer keeps a tone for each voice that it's given, and marks every other
-  to fade.
+- *Proved:* at every tick, in her hand or a friend's, the harmonic is the highest that has either
+  reached its threshold or is holding on in that way. So none comes in below its threshold, and a
+  ripple of up to 1 m/s never takes back the higher note that it brought in. A tube has none exactly
+  when it's below the lowest threshold, a fresh one has none, and from the same note more airspeed
+  never gives a lower one. Each of the five voices in the mix is that of its own swing: a note has
+  just that multiple of the fundamental and at least half strength, a growl has its own cord's
+  frequency, and a silent swing or an empty hand has no voice. The synthesizer keeps a tone for each
+  voice that it's given, and marks every other to fade.
 - *Only tested:* that the airspeed follows the pointer's pace, at 15 frames a second or more, that
-  the samples have these frequencies and fade to nothing, and that the page sends the mix to the
-  synthesizer and on to the speakers.
+  even circles don't flicker between two notes once the swing has settled, that the ring, the gauge
+  and the chord book go by the note that's holding on, that the samples have these frequencies and
+  fade to nothing, and that the page sends the mix to the synthesizer and on to the speakers.
 
 **A slat reverses its spin only after its cord winds up.**
 
@@ -140,6 +143,10 @@ outside, the count starts again from nothing, as it does for a new note.
 The pointer needs a screen of at least 15 frames a second. On a slower one, or with a pointer that
 reports only 15 to 20 times a second, the swing may be slower than her circles.
 
+A swing that never falls into step with her hand surges by more than 1 m/s, and so can still go to
+and fro between two notes. That happens at some paces with circles a quarter as wide as the ring,
+and at 15 frames a second with circles narrower than the ring at about three turns a second.
+
 The proofs are about calls that return. Indexes and sums that aren't proved safe are checked at run
 time, and so is the page's assumption that a friend keeps what she takes.
 
@@ -156,8 +163,8 @@ laptop, with a tune and without. Nothing checks the echo's length, or that it so
 ## Choices where the brief is silent
 
 - Tubes sound harmonics 2 to 8. Like a real whirly tube, they never sound the fundamental.
-- The lowest note has no note under it to give way to, and the brief says that a tube is silent below
-  the lowest threshold. So it stops there, and circles right at that edge still make it come and go.
+- The lowest note has no note under it, and the brief says that a tube is silent below the lowest
+  threshold. So it stops there, and circles right at that edge still make it come and go.
 - A note fades in 90 ms, and an echo follows it for up to 1.6 s. No new sound is made below the
   threshold.
 - The waver is about a third of its real size, so that it doesn't blur neighboring notes.
