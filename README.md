@@ -47,35 +47,39 @@ chord to try for. Leave tune, choosing a chord or reloading abandons it.
 
 ## The rules
 
+The rules are worked out 240 times a second, and each of those is a *tick*. The proofs are about
+the rules, and not about the page around them. That the page keeps time, passes on what she does,
+and shows and plays what the rules say is only tested. REVIEWS.md has cases where a tested rule
+falls short.
+
 **A tube sounds a whole-numbered harmonic, which its airspeed chooses.** A note comes in at its
 threshold, and holds on until the airspeed is more than 1 m/s below that. Then it gives way to the
 note under it, which holds on in the same way. A note that's holding on is that note in every way,
 though the needle shows the true airspeed. A tube is always silent below its lowest threshold, so
 its lowest note doesn't hold on. A fresh tube remembers nothing of the last one.
 
-- *Proved:* at every tick, in her hand or a friend's, the harmonic is the highest that has either
-  reached its threshold or is holding on in that way. So none comes in below its threshold, and a
-  ripple of up to 1 m/s never takes back the higher note that it brought in. A tube has none exactly
-  when it's below the lowest threshold, a fresh one has none, and from the same note more airspeed
-  never gives a lower one. Each of the five voices in the mix is that of its own swing: a note has
-  just that multiple of the fundamental and at least half strength, a growl has its own cord's
-  frequency, and a silent swing or an empty hand has no voice. The synthesizer keeps a tone for each
-  voice that it's given, and marks every other to fade.
-- *Only tested:* that the airspeed follows the pointer's pace, at 15 frames a second or more, that
-  even circles don't flicker between two notes once the swing has settled, that the ring, the gauge
-  and the chord book go by the note that's holding on, that the samples have these frequencies and
-  fade to nothing, and that the page sends the mix to the synthesizer and on to the speakers.
+- *Proved:* every tube's note follows this rule at every tick, in her hand or a friend's, and a
+  fresh tube starts silent. So no note comes in below its threshold, and from the same note, more
+  airspeed never gives a lower one. A dip of up to 1 m/s never takes back a note that has just come
+  in, unless it's the lowest.
+- *Proved:* each swing that's sounding has its own voice, and a silent swing or an empty hand has
+  none. Before it reaches the ears, a note's voice has exactly its harmonic's frequency and at least
+  half strength, and a growl's has the frequency of its own slat's spin. The synthesizer keeps a
+  tone for each voice that it's given, and marks every other tone to fade.
+- *Only tested:* that the airspeed follows the pointer's pace, at 15 frames a second or more, and
+  that settled, even circles keep it steady enough not to flicker between two notes. So is that the
+  speakers play these frequencies, and that a note fades to nothing.
 
 **A slat reverses its spin only after its cord winds up.**
 
-- *Proved:* it reverses when the cord is fully wound in the way that it's spinning, and at no other
-  time, and it stops to do so. The twist only moves with the spin and never passes the limit. Only
-  the air speeds a slat up, so one that has stopped in still air keeps its twist. This holds at
-  every tick of the band, in her hand or a friend's and at any airspeed. A handover, a stop and her
-  choice of another instrument leave the friends' cords as they are, and the friend who takes a
-  swing gets her cord as it is. Only a slat that she has just picked up has a fresh one.
-- *Only tested:* that a swung slat does reverse every few seconds, and that the page doesn't give
-  her a fresh slat when she chooses the one that she's swinging.
+- *Proved:* at every tick, in her hand or a friend's, a slat reverses when its cord is fully wound
+  in the way that it's spinning, and at no other time. It stops to do so. The twist only moves with
+  the spin, and never passes the limit. Only the air speeds a slat up, so one that has stopped in
+  still air keeps its twist.
+- *Proved:* the friend who takes a slat gets its cord just as it is. Stopping a friend, choosing an
+  instrument or handing over to someone else doesn't change a friend's cord.
+- *Only tested:* that a swung slat does reverse every few seconds, and that choosing the slat that
+  she's already swinging leaves its cord wound.
 
 **A handover is accepted only after three steady turns.** Turns are steady if they follow one
 another the same way around, with one unbroken note or growl, and none takes over 12% longer than
@@ -83,31 +87,31 @@ another. While three are counted, the airspeed has to stay no more than 12% abov
 they had, and no more than 12% below their lowest. Exactly 12% is still steady. The moment that it's
 outside, the count starts again from nothing, as it does for a new note.
 
-- *Proved:* a handover succeeds exactly when three turns are counted and a friend is free, and no
-  other method of the band gives a friend a sound. Each tick is counted once, with the swing's own
-  sound, step and airspeed. Counted turns are steady in that sense, and one is forgotten only for a
-  break in that rule or for a fourth. They can't be spent twice. The friend takes the same sound, at
-  an airspeed within 12% of those turns' range, and neither time nor another handover changes the
-  sound.
-- *Checked by the compiler:* the code that runs when the window loses the focus, or a touch is cut
-  short, has no way to call the handover. Page tests also play both.
-- *Only tested:* that a swing's step is the angle that it's drawn to move by, that even circles never
-  leave the range of airspeeds, and that letting go and H do offer the swing.
+- *Proved:* a handover succeeds exactly when three turns are counted and a friend is free, and a
+  friend can't get a sound in any other way. The counted turns are steady ones of her own swing. A
+  turn is forgotten only when that rule is broken, a fourth replaces it, or she gets a fresh
+  instrument, as she does after a handover. So the same turns can't be used twice.
+- *Proved:* the friend takes the very note or growl that was sounding, at an airspeed within 12% of
+  those turns' range, and keeps that sound until she's stopped.
+- *Checked by the compiler:* the code for a window that loses the focus, or a touch that's cut
+  short, has no way to hand over.
+- *Only tested:* that a counted turn is one whole turn of the instrument as it's drawn, that even
+  circles stay within the 12% of airspeed, and that letting go and H do offer the swing.
 
 **One tap of a button, or one press of H, acts once.**
 
-- *Proved:* a shortcut that's marked as a key's repeat never offers the swing.
+- *Proved:* a key press that's marked as a repeat never offers the swing.
 - *Only tested:* that the page marks the repeats, and that a tap on an instrument, Mute or Stop all
   acts exactly once, whatever other finger or mouse is down.
 
 **Pitch wavers as the tip nears and leaves each ear.**
 
-- *Proved:* given a tip's place and velocity, an ear hears it sharp if it's nearing and flat if it's
-  leaving, though the very slightest drift may round to in tune. That covers tips up to 100 m away
-  and 10 km/s.
-- *Only tested:* that the place and the velocity are those of the tip that's drawn, whoever has it
-  and while it's thrown, the size of the waver, the loudness in each ear, and that each ear has its
-  own channel at the speakers.
+- *Proved:* given where a tip is and how it's moving, an ear hears it sharp if it's nearing and flat
+  if it's leaving, though the very slightest drift may round to in tune. That covers tips up to
+  100 m away and 10 km/s.
+- *Only tested:* that this tip is the one that's drawn, whoever has it and while it's thrown, and
+  that each ear is on its own side, in the picture and at the speakers. So are the size of the waver
+  and the loudness in each ear.
 
 **Momentum has to be built.**
 
@@ -120,25 +124,26 @@ outside, the count starts again from nothing, as it does for a new note.
 
 **A tune's steps are done in order, one at a time, and only by her own swing.**
 
-- *Proved:* a tune starts with nothing done, and no call skips a step, undoes one or forgets a slip.
-  Given a swing at each tick, the due step is done exactly when its note has lasted 240 unbroken
-  ticks since it came due, or its slat reverses while growling. A "give" is done exactly when the
-  sound that's handed over is the one named. A slip is exactly 480 unbroken ticks of another note
-  that hasn't already done a step or made a slip. Restarting the timings changes nothing else.
-- *Only tested:* that the page gives the tune her swing and never a friend's, tells it only of
-  accepted handovers, and restarts the timings when it's hidden. So are the tunes' steps and the
-  notes' names.
+- *Proved:* a tune starts with nothing done, and nothing skips a step, undoes one or forgets a slip.
+  A note is done exactly when it has lasted one unbroken second since it came due. A "wind" is done
+  exactly when that slat reverses while growling, and a "give" when that sound is handed over.
+- *Proved:* a slip is exactly two unbroken seconds of a note that the due step doesn't ask for. A
+  note that has just done a step or made a slip can't make one until it breaks off and comes back.
+  Restarting the timings changes no step or slip.
+- *Only tested:* that only her own swing counts, that a refused handover gives nothing, and that
+  hiding the tab restarts the timings. So are each tune's list of steps, and which sound a name such
+  as "G4" or "Bull" stands for.
 
 **A tune never changes what sounds, or when a handover is accepted.**
 
 - *Only tested:* the same keys give the same sounds and handovers with a tune and without, and
-  starting, finishing and leaving keep the swings. The band's rules know nothing of tunes.
+  starting, finishing and leaving keep the swings.
 
 **Only a finished tune is recorded, and its best never gets worse.**
 
 - *Proved:* recording an unfinished tune changes nothing. A finished one leaves the lower of its
-  slips and its old best, and no other tune's best changes. No method loses a best or raises it.
-- *Only tested:* that the page saves the book and reads it back, with two tabs open too.
+  slips and its old best, and no other tune's best changes.
+- *Only tested:* that the bests are saved in the browser and read back, with two tabs open too.
 
 The pointer needs a screen of at least 15 frames a second. On a slower one, or with a pointer that
 reports only 15 to 20 times a second, the swing may be slower than her circles.
@@ -147,8 +152,8 @@ A swing that never falls into step with her hand surges by more than 1 m/s, and 
 and fro between two notes. That happens at some paces with circles a quarter as wide as the ring,
 and at 15 frames a second with circles narrower than the ring at about three turns a second.
 
-The proofs are about calls that return. Indexes and sums that aren't proved safe are checked at run
-time, and so is the page's assumption that a friend keeps what she takes.
+The proofs don't rule out a crash. Indexes and sums that aren't proved safe are checked as the page
+runs, and so is its assumption that a friend keeps what she takes.
 
 No claim covers what's drawn, the chord book, the coach, the stars, the firefly, the frame loop, or
 the rest of the handling of the pointer and the keys.
