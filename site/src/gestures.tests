@@ -1,6 +1,6 @@
 // Helpers that play the page as a person would.
 import math { tau }
-import test_tabs { BrowserTab, css, open_tab, wait }
+import test_tabs { BrowserTab, css, open_blank_tab, open_tab, wait }
 import ./hand { overhead }
 import ./tunes { Tune }
 import ./vector { Vector, heading }
@@ -10,6 +10,14 @@ pub const field = css("#field")
 // Fewer frames make a long test quicker, and the swing's ticks don't depend on them.
 pub fn open_page() -> BrowserTab {
   tab = open_tab("/")
+  tab.set_frame_rate(10)
+  tab
+}
+
+pub fn open_touch_screen() -> BrowserTab {
+  tab = open_blank_tab()
+  tab.add_touch_screen()
+  tab.visit("/")
   tab.set_frame_rate(10)
   tab
 }

@@ -1,7 +1,7 @@
 // Playing with two fingers: one swings, and the other presses the buttons.
 import math { tau }
-import test_tabs { BrowserTab, css, open_blank_tab, role, wait }
-import ./gestures { aim_for, field, is_green, kept, press, stack, text_of }
+import test_tabs { BrowserTab, css, role, wait }
+import ./gestures { aim_for, field, is_green, kept, open_touch_screen, press, stack, text_of }
 import ./hand { overhead }
 import ./instrument { instruments }
 import ./vector { heading }
@@ -9,14 +9,6 @@ import ./vector { heading }
 with test_tabs
 
 const mute = role(:button, "Mute")
-
-fn open_touch_screen() -> BrowserTab {
-  tab = open_blank_tab()
-  tab.add_touch_screen()
-  tab.visit("/")
-  tab.set_frame_rate(10)
-  tab
-}
 
 fn hold(tab: BrowserTab) { tab.finger_down(field, overhead.x + 50.0, overhead.y) }
 fn is_held(tab: BrowserTab) -> Bool { tab.count(css("#field.holding")) == 1 }
