@@ -22,10 +22,10 @@ function takeOverFrames() {
 
   window.texts = (selector) => [...document.querySelectorAll(selector)].map((e) => e.textContent);
 
-  // The pixel that's this many turns clockwise from the right of a loop as wide as the ring.
-  window.onRing = (turns, height = 1) => {
+  // The pixel that's this many turns clockwise from the right of a loop. The ring is 1 by 1.
+  window.onLoop = (turns, { width = 1, height = 1 } = {}) => {
     const angle = 2 * Math.PI * turns;
-    const place = new DOMPoint(50 * Math.cos(angle), 50 * height * Math.sin(angle));
+    const place = new DOMPoint(50 * width * Math.cos(angle), 50 * height * Math.sin(angle));
     const { x, y } = place.matrixTransform(document.querySelector(".ring").getScreenCTM());
     return { x, y };
   };
