@@ -18,7 +18,8 @@ It's written in Stet, whose pages are experimental. It has been tried only in Ch
   About one turn a second gives the lowest note, and faster gives higher ones. Every note but the
   lowest holds on as you slow a little, before it gives way to the one under it.
 - **Make three steady turns, and let go** while the ring is green. A friend catches the swing and
-  keeps it up, and you get a fresh one. Tap a friend to stop them.
+  keeps it up, and you get a fresh one. Tap a friend to stop them, whatever is being swung
+  across them.
 - **Watch the sky.** What your left ear heard flows left, and what your right ear heard flows
   right. Height is pitch and thickness is loudness. The ribbons are left out for reduced motion.
 - **On a touch screen,** a second finger can tap an instrument, a friend, Mute, Stop all or Leave

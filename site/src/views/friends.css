@@ -1,8 +1,7 @@
 text { text-anchor: middle; font-size: 14px }
 .name { fill: var(--dim); font-family: var(--font-heading); font-style: italic }
-.part { pointer-events: none }
 
-.stop { cursor: pointer; outline: none }
+.stop { cursor: pointer; outline: none; pointer-events: auto }
 .stop .reach { fill: transparent }
 .stop:focus-visible .reach { stroke: var(--cream); stroke-width: 2 }
 .stop text { fill: var(--night); font-weight: 700 }

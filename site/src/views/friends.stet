@@ -66,7 +66,7 @@ view StopTag(friend: Friend, label: Str, color: Literal) {
     on.keydown.enter={play.stop(friend)}
     on.keydown.space={play.stop(friend)}
   >
-    <rect class="reach" x="-38" y="-100" width="76" height="132" rx="12"/>
+    <rect class="reach" x="-38" y="-124" width="76" height="156" rx="12"/>
     <rect x="-36" y="6" width="72" height="23" rx="11.5" fill={color}/>
     <text x="-7" y="22.5">{label}</text>
     <path d="M 21 14 l 7 7 m 0 -7 l -7 7"/>

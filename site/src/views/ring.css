@@ -1,6 +1,3 @@
-/* Its parts come and go as she takes hold, and a touch on one that has gone never reaches the field. */
-.ring, .note-name, .firefly { pointer-events: none }
-
 .track, .turn, .guide { fill: none; stroke: var(--cream); stroke-linecap: round }
 .track { stroke-width: 6; opacity: 0.18 }
 .turn { stroke-width: 6; opacity: 0.55 }

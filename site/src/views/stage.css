@@ -4,6 +4,10 @@
 #field { cursor: grab; touch-action: none; will-change: transform }
 #field.holding { cursor: grabbing }
 
+/* A press passes through all that's drawn, to the field or to a friend who can be stopped. So a
+   swing can't shield her, and a touch can't be lost on a shape that then goes. */
+#field > :global(*) { pointer-events: none }
+
 #chord {
   position: absolute;
   top: 14px;
