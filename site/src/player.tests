@@ -165,6 +165,14 @@ test "a flick or a straight shake makes no sound, in any direction" {
   }
 }
 
+test "a shake that's only nearly straight isn't taken for circles" {
+  (pace, height) = each((1.0, 0.1), (2.0, 0.08), (3.0, 0.05))
+  var player = Player(:tube(each(Tube.all)))
+  shake = circles(pace, 10)
+    .map(place => overhead + Vector { x: place.x, y: (place.y - overhead.y) * height })
+  expect sung(edit player, held(shake)) == [0]
+}
+
 test "a flick that curves makes no sound" {
   var player = Player(each(instruments))
 

@@ -47,3 +47,66 @@ test "circles keep the short tube's C6 with a slow pointer or a slow screen" {
   (pace, frames, reports) = each((3.42, 60.0, 25.0), (3.32, 120.0, 30.0), (3.35, 15.0, 15.0))
   expect settle(:short, pace, Setting { frames, reports }, seconds: 125).harmonics == [8]
 }
+
+// The corners of the limits, and pointers that beat slowly against their screens.
+const hard_settings = [
+  Setting { height: 0.6 },
+  Setting { height: 0.75 },
+  Setting { frames: 15.0, reports: 15.0 },
+  Setting { frames: 15.0, reports: 25.0 },
+  Setting { frames: 26.0, reports: 25.0 },
+  Setting { frames: 60.0, reports: 25.0 },
+  Setting { frames: 240.0, reports: 25.0 },
+  Setting { frames: 24.8, reports: 25.0 },
+  Setting { frames: 30.2, reports: 30.0 },
+]
+
+fn pace_for(tube: Tube, airspeed: Int) -> F64 { F64(airspeed) / F64(tube.centimeters) / tau }
+
+// A swing that's right at a threshold may take a late step onto its note, but never steps back.
+fn expect_no_to_and_fro(tube: Tube, pace: F64, setting: Setting) {
+  heard = settle(tube, pace, setting, seconds: 45).harmonics
+  if heard.size > 2 or heard.has(0) { panic("{pace} turns a second gave {heard.size} sounds") }
+}
+
+test "loops never go to and fro, at any pace, in the hardest settings" {
+  set_time_limit(300s)
+  (setting, tube) = (each(hard_settings), each(Tube.all))
+
+  // The lowest note doesn't hold on, so this starts from its middle.
+  for airspeed in tube.threshold(2) + tube.step / 2..tube.threshold(8) + 800 by 40 {
+    expect_no_to_and_fro(tube, pace_for(tube, airspeed), setting)
+  }
+}
+
+// A note that has another under it.
+type Upper = Int where 3 <= it <= 8
+
+// Any screen of 15 to 270 frames a second, with a pointer that reports every frame or 25 to 50
+// times a second, or else any oval from 0.6 high.
+type Drawn = every_frame(frames: u8) | slow_pointer(frames: u8, tenths: u8) | oval(height: u8)
+
+test "loops never go to and fro near a threshold, in any setting within the limits" (
+  tube: Tube,
+  upper: Upper,
+  offset: i8,
+  drawn: Drawn,
+) {
+  set_time_limit(300s)
+  setting = match drawn {
+    :every_frame(extra) => Setting { frames: 15.0 + F64(extra), reports: 15.0 + F64(extra) }
+    :slow_pointer(extra, tenths) => Setting {
+      frames: 15.0 + F64(extra),
+      reports: 25.0 + F64(tenths) / 10.0,
+    }
+    :oval(height) => Setting { height: 0.6 + 0.4 * F64(height) / 255.0 }
+  }
+
+  expect_no_to_and_fro(tube, pace_for(tube, tube.threshold(upper) + Int(offset)), setting)
+}
+
+test "the firefly's pace gives its note on the ring, at 60 frames a second" {
+  (tube, harmonic) = (each(Tube.all), each(2..=8))
+  pace = pace_for(tube, tube.threshold(harmonic) + tube.step / 2)
+  expect settle(tube, pace, Setting {}, seconds: 25) == Settled { harmonics: [harmonic] }
+}
