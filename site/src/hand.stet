@@ -23,9 +23,12 @@ pub type Hand {
   pub readonly velocity: Vector = Vector {},
   // This is the acceleration, with the jolts of a pointer's separate reports smoothed away.
   pub readonly pull: Vector = Vector {},
-  // These are the running averages of velocity crossed with acceleration, and of speed squared.
-  swirl: F64 = 0.0,
+  // This is the running average of speed squared.
   energy: F64 = 0.0,
+  // `swirl` is the running average of how fast the velocity turns, with each tick weighted by the
+  // energy, and `weight` is the average of those weights.
+  swirl: F64 = 0.0,
+  weight: F64 = 0.0,
 }
 
 pub fn Hand.new() -> Hand { Hand {} }
@@ -35,6 +38,7 @@ pub fn Hand.tick(edit self, target: Vector?) {
   spring = if target is none { idle_briskness } else { briskness }
   gap = within_reach(target else resting_place) - @position
   acceleration = gap * (spring * spring) - @velocity * (2.0 * spring)
+  turned = @velocity.angle_to(@velocity + acceleration * tick_seconds)
   @velocity += acceleration * tick_seconds
   @pull += (acceleration - @pull) * (tick_seconds / jolt_seconds)
   @position += @velocity * tick_seconds
@@ -43,19 +47,24 @@ pub fn Hand.tick(edit self, target: Vector?) {
   // Otherwise the averages would go on driving the swing for over a second by themselves.
   speed_squared = @velocity.dot(@velocity)
   if target is none or speed_squared < @energy / 4.0 {
-    @swirl = 0.0
     @energy = 0.0
+    @swirl = 0.0
+    @weight = 0.0
     return
   }
 
-  @swirl += (@velocity.cross(acceleration) - @swirl) * tick_seconds / memory_seconds
+  // The velocity turns once in each loop, whatever its shape and however jerkily it's reported. The
+  // energy hardly changes around a loop, so this gives the true pace, and the swing can fall into
+  // step. It's near zero just after a halt, so the sharp turn at each end of a shake doesn't count.
   @energy += (speed_squared - @energy) * tick_seconds / memory_seconds
+  @swirl += (@energy * turned / tick_seconds - @swirl) * tick_seconds / memory_seconds
+  @weight += (@energy - @weight) * tick_seconds / memory_seconds
 }
 
 pub fn within_reach(point: Vector) -> Vector { overhead + (point - overhead).limited_to(reach) }
 
 // How fast the hand is circling, in radians a second clockwise. A straight line gives zero.
-pub fn Hand.stir_rate(self) -> F64 { @swirl / (@energy + 1.0) }
+pub fn Hand.stir_rate(self) -> F64 { @swirl / (@weight + 1.0) }
 
 // How firmly the wrist is turning the swing, from 0 for a still hand to nearly 1.
 pub fn Hand.grip(self) -> F64 { @energy / (@energy + half_grip_speed * half_grip_speed) }

@@ -340,7 +340,7 @@ test "an uneven hand can still make three steady turns" {
 test "a hand that slows at the ends of an oval isn't taken to have stopped" {
   var player = Player(:tube(:short))
   ovals = circles(1.4, 10).map(place => Vector { x: place.x, y: (place.y + overhead.y) / 2.0 })
-  expect sung(edit player, held(ovals)) == [0, 2] and player.streak.is_steady()
+  expect sung(edit player, held(ovals)) == [0, 2, 3] and player.streak.is_steady()
 }
 
 test "no pointer can pull her hand far out of reach" (jumps: List<(i16, i16, u8)>) {

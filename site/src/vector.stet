@@ -12,6 +12,9 @@ pub fn Vector.dot(self, other: Vector) -> F64 { @x * other.x + @y * other.y }
 // This is positive if `other` points clockwise of this vector.
 pub fn Vector.cross(self, other: Vector) -> F64 { @x * other.y - @y * other.x }
 
+// How many radians clockwise of this vector `other` points, from -π to π.
+pub fn Vector.angle_to(self, other: Vector) -> F64 { @cross(other).atan2(@dot(other)) }
+
 // The same vector, a quarter of a turn clockwise.
 pub fn Vector.turned(self) -> Vector { Vector { x: -@y, y: @x } }
 
