@@ -67,9 +67,21 @@ its lowest note doesn't hold on. A fresh tube remembers nothing of the last one.
   none. Before it reaches the ears, a note's voice has exactly its harmonic's frequency and at least
   half strength, and a growl's has the frequency of its own slat's spin. The synthesizer keeps a
   tone for each voice that it's given, and marks every other tone to fade.
-- *Only tested:* that the airspeed follows the pointer's pace, at 15 frames a second or more, and
-  that settled, even circles keep it steady enough not to flicker between two notes. So is that the
-  speakers play these frequencies, and that a note fades to nothing.
+- *Only tested:* that the airspeed follows the pointer's pace, at 15 frames a second or more. So is
+  that the speakers play these frequencies, and that a note fades to nothing.
+
+**Even loops settle on one note.** That holds for circles as wide as the ring, with at least 15
+frames a second and a pointer that reports every frame or at least 25 times a second. It holds too
+for ovals as wide as the ring and at least 0.6 as high, at 60 frames and reports a second.
+
+- *Only tested:* all of this, and that the firefly's pace gives its note. Settling usually takes a
+  few seconds, but a pace that's right by a threshold may take one last step after 20 s or more.
+- *Beyond those limits,* a swing may not fall into step with her hand. It then surges by more than
+  1 m/s, and can go to and fro between two notes. In a simulation of the swing, that began with
+  ovals under 0.4 as high as they're wide, and with circles a quarter as wide as the ring. With 10
+  frames or reports a second, fast circles gave a lower note or none.
+- *No screen can follow* a pointer that goes about half a turn from one frame to the next. At 15
+  frames a second, that's from about 6.5 turns a second, which is twice the pace for the top note.
 
 **A slat reverses its spin only after its cord winds up.**
 
@@ -145,13 +157,6 @@ outside, the count starts again from nothing, as it does for a new note.
 - *Proved:* recording an unfinished tune changes nothing. A finished one leaves the lower of its
   slips and its old best, and no other tune's best changes.
 - *Only tested:* that the bests are saved in the browser and read back, with two tabs open too.
-
-The pointer needs a screen of at least 15 frames a second. On a slower one, or with a pointer that
-reports only 15 to 20 times a second, the swing may be slower than her circles.
-
-A swing that never falls into step with her hand surges by more than 1 m/s, and so can still go to
-and fro between two notes. That happens at some paces with circles a quarter as wide as the ring,
-and at 15 frames a second with circles narrower than the ring at about three turns a second.
 
 The proofs don't rule out a crash. Indexes and sums that aren't proved safe are checked as the page
 runs, and so is its assumption that a friend keeps what she takes.

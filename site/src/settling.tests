@@ -63,10 +63,10 @@ const hard_settings = [
 
 fn pace_for(tube: Tube, airspeed: Int) -> F64 { F64(airspeed) / F64(tube.centimeters) / tau }
 
-// A swing that's right at a threshold may take a late step onto its note, but never steps back.
+// A swing that's right at a threshold may take one late step to its note, but never a second.
 fn expect_no_to_and_fro(tube: Tube, pace: F64, setting: Setting) {
   heard = settle(tube, pace, setting, seconds: 45).harmonics
-  if heard.size > 2 or heard.has(0) { panic("{pace} turns a second gave {heard.size} sounds") }
+  expect heard.size <= 2 and not heard.has(0)
 }
 
 test "loops never go to and fro, at any pace, in the hardest settings" {

@@ -25,6 +25,12 @@ const support = 0.6
 // The air takes about this long to catch up with the swing, which evens out each turn.
 const air_lag_seconds = 0.3
 
+// Faster air takes longer to follow a small ripple, and a whole second at this airspeed. A slow
+// pointer whose reports drift against the frames skips now and then, and at the high notes that
+// would otherwise be a surge of over 1 m/s.
+const sluggish_airspeed = 3000.0
+const largest_ripple = 150.0
+
 pub type Whirl {
   pub readonly instrument: Instrument,
   pub readonly airspeed: Airspeed = 0,
@@ -144,7 +150,10 @@ fn Whirl.weight(self) -> F64 { gravity * @angle.cos() }
 // One tick under this force, and under weight and drag.
 fn Whirl.push(edit self, force: F64) {
   @rate = (@rate + (force + @weight() - @drag()) * tick_seconds).clamp(-top_rate, top_rate)
-  @flow += (@rate.abs() * @length() - @flow) * tick_seconds / air_lag_seconds
+  gap = @rate.abs() * @length() - @flow
+  ripple = gap.clamp(-largest_ripple, largest_ripple)
+  ripple_lag_seconds = max(air_lag_seconds, @flow / sluggish_airspeed)
+  @flow += ((gap - ripple) / air_lag_seconds + ripple / ripple_lag_seconds) * tick_seconds
   @airspeed = @flow.to_int_clamped(0, top_airspeed)
   if @instrument is :tube(tube) { @harmonic = tube.harmonic_after(@harmonic, @airspeed) }
   @turn()
