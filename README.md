@@ -111,6 +111,15 @@ outside, the count starts again from nothing, as it does for a new note.
 - *Only tested:* that a counted turn is one whole turn of the instrument as it's drawn, that even
   circles stay within the 12% of airspeed, and that letting go and H do offer the swing.
 
+**A click on the picture isn't a swing.** A click is a press that travels 15 pixels or less in all,
+however long it's held. It hands nothing over, and the keys go on swinging. A press takes the swing
+from the keys only once it has gone further.
+
+- *Proved:* letting go offers the swing only if that press's count of its travel is over 15 pixels.
+  Until it is, pressing, moving and lifting leave the keys' swing as it was.
+- *Checked by the compiler:* nothing hands over but letting go and the keys' commands.
+- *Only tested:* that the count is the pixels that the pointer has really gone.
+
 **One tap of a button, or one press of H, acts once.**
 
 - *Proved:* a key press that's marked as a repeat never offers the swing.

@@ -2,6 +2,7 @@ import widgets/shortcuts
 import widgets/toasts
 import widgets/tooltips
 import ./audio/speaker
+import ./band { Band }
 import ./coach { advice, urges_handover }
 import ./commands { commands, perform }
 import ./play
@@ -12,6 +13,9 @@ import ./views/header { Header }
 import ./views/rack { Rack }
 import ./views/stage { Stage }
 import ./views/waver { Waver }
+
+// Nothing hands a swing over but a key's command, or letting go of the picture.
+claim never uses Band.hand_over except [perform, play.let_go]
 
 view Page() {
   var listener = shortcuts.Listener()

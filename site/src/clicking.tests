@@ -1,6 +1,6 @@
 // A click on the picture isn't a swing.
 import test_tabs { BrowserTab, css, wait }
-import ./gestures { aim_for, coach, is_green, kept, open_page, rung, stack }
+import ./gestures { aim_for, circle, coach, is_green, kept, open_page, press, rung, stack }
 
 with test_tabs
 
@@ -125,4 +125,32 @@ test "every longer drag takes the swing from the keys, and offers it" {
     press_along(tab, (F64(width / 2), 90.0), path, is_finger, 0s)
     expect kept(tab).size == i + 1 and rung(tab) == "silent"
   }
+}
+
+test "the keys work during a press, and it can still become a swing once they've stopped" {
+  set_time_limit(300s)
+  tab = open_with_keys_on_g4()
+  press(tab)
+  tab.press("up")
+  wait(9s)
+  tab.press("h")
+  expect kept(tab) == ["C4", "C5"]
+  circle(tab, 1.0, 3, frame_rate: 15)
+  expect rung(tab) == "C4"
+}
+
+test "a press that's cut short, or loses the focus, leaves the keys swinging and nothing behind" {
+  set_time_limit(120s)
+  tab = open_with_keys_on_g4()
+  tab.finger_down(stage, 500.0, 150.0)
+  if each(true, false) {
+    tab.cancel_touch()
+  } else {
+    tab.hide()
+    tab.show()
+  }
+
+  expect coach(tab) == "Steady! Press H and Kofi will take it."
+  press_along(tab, (500.0, 150.0), drags[0], false, 0s)
+  expect kept(tab) == ["C4", "G4"]
 }

@@ -50,7 +50,7 @@ fn free_advice(band: Band, control: Control) -> Text {
 
   heard = sound else return "Keep circling. It takes some speed to make a sound."
   friend = band.next_free() else return "Everyone is swinging, so this one is yours to keep."
-  if band.can_hand_over() {
+  if control.is_swinging() and band.can_hand_over() {
     "{steady} {if control is :keys(_) { "Press H" } else { "Let go" }} and {friend.title} will take it."
   } else if heard is :note(_) {
     "Faster is higher. Hold one note for three steady turns."

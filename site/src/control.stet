@@ -10,18 +10,16 @@ const stir_radius = 45.0
 // A slat has no notes to aim for, so each level of the keys adds this much airspeed.
 const slat_step = 350
 
-// A pointer that's down. If it strays beyond her reach it drags `offset` along, so that circles
-// drawn anywhere on the picture swing the instrument. `target` is on its way to `reported`.
-pub type Grasp {
-  pub readonly pointer_id: Int,
-  pub readonly target: Vector,
-  reported: Vector,
-  offset: Vector,
-}
+// A click travels 15 pixels at most. The hundredth allows for a browser's rounding.
+const longest_click = 15.01
 
-pub fn Grasp.new(pointer_id: Int, place: Vector) -> Grasp {
+// Where a pointer wants her hand. If it strays beyond her reach it drags `offset` along, so that
+// circles drawn anywhere on the picture swing the instrument. `target` is on its way to `reported`.
+pub type Grasp { pub readonly target: Vector, reported: Vector, offset: Vector }
+
+pub fn Grasp.new(place: Vector) -> Grasp {
   target = within_reach(place)
-  Grasp { pointer_id, target, reported: target, offset: target - place }
+  Grasp { target, reported: target, offset: target - place }
 }
 
 pub fn Grasp.move_to(edit self, place: Vector) {
@@ -37,9 +35,27 @@ pub fn Grasp.tick(edit self, ticks_left: Int) {
   @target += (@reported - @target) * (1.0 / F64(ticks_left))
 }
 
+// A pointer that's down on the picture. It's at `pixel` in the window, and has gone `travel` pixels
+// in all, since circles end where they began.
+pub type Press { pub readonly pointer_id: Int, pixel: Vector, travel: F64 = 0.0, grasp: Grasp }
+
+pub fn Press.new(pointer_id: Int, pixel: Vector, place: Vector) -> Press {
+  claim result.pointer_id == pointer_id and result.travel == 0.0
+
+  Press { pointer_id, pixel, grasp: Grasp(place) }
+}
+
+fn Press.is_drag(self) -> Bool { @travel > longest_click }
+
+fn Press.move_to(edit self, pixel: Vector, place: Vector) {
+  @travel += (pixel - @pixel).length()
+  @pixel = pixel
+  @grasp.move_to(place)
+}
+
 // The keys stir for someone who has no pointer. They only move the hand, so the swing still has to
-// build. `level` is the harmonic that they're aiming for.
-pub data Stirrer { level: Harmonic = lowest_harmonic, angle: F64 = 0.0 }
+// build. `level` is the harmonic that they're aiming for. A press waits here until it's a drag.
+pub data Stirrer { level: Harmonic = lowest_harmonic, angle: F64 = 0.0, press: Press? = none }
 
 // The rate that puts the airspeed halfway between the level's threshold and the next.
 fn Stirrer.rate(self, instrument: Instrument) -> F64 {
@@ -47,7 +63,70 @@ fn Stirrer.rate(self, instrument: Instrument) -> F64 {
   (F64(@level) + 0.5) * F64(step) / F64(instrument.centimeters())
 }
 
-pub type Control = resting | pointer(Grasp) | keys(Stirrer)
+pub type Control = resting | pointer(Press) | keys(Stirrer)
+
+pub fn Control.press(self) -> Press? {
+  match self {
+    :resting => none
+    :pointer(press) => press
+    :keys(stirrer) => stirrer.press
+  }
+}
+
+// Her hand follows a press from the start, but that isn't a swing until it's a drag.
+pub fn Control.is_swinging(self) -> Bool {
+  if self is :pointer(press) { press.is_drag() } else { self is :keys(_) }
+}
+
+// Whether any keys that were swinging are going on just as they were.
+spec fn Control.keeps_keys_of(self, before: Control) -> Bool {
+  :keys(was) = before else return true
+  self is :keys(now) and now.level == was.level and identical(now.angle, was.angle)
+}
+
+// The first pointer to come down is the one that's followed, until it's lifted.
+pub fn Control.grab(edit self, press: Press) {
+  claim @keeps_keys_of(old self)
+
+  if @press() is not none { return }
+  if edit self is :keys(stirrer) { stirrer.press = press } else { self = :pointer(press) }
+}
+
+pub fn Control.drag(edit self, pointer_id: Int, pixel: Vector, place: Vector) {
+  // The keys give way only to a press that has gone over 15 pixels.
+  claim @keeps_keys_of(old self) or (self is :pointer(held) and held.travel > 15.0)
+
+  var press = @press() else return
+  if press.pointer_id != pointer_id { return }
+  press.move_to(pixel, place)
+  if not press.is_drag() and edit self is :keys(stirrer) {
+    stirrer.press = press
+  } else {
+    self = :pointer(press)
+  }
+}
+
+// Ends this pointer's press, and returns whether it was a swing.
+pub fn Control.lift(edit self, pointer_id: Int) -> Bool {
+  claim result
+    == (old self is :pointer(held) and held.pointer_id == pointer_id and held.travel > 15.01)
+  claim @keeps_keys_of(old self)
+
+  if @press()?.pointer_id != pointer_id { return false }
+  if edit self is :keys(stirrer) {
+    stirrer.press = none
+    return false
+  }
+
+  was_swinging = @is_swinging()
+  self = :resting
+  was_swinging
+}
+
+// A press that was waiting on the keys goes on without them.
+pub fn Control.stop_keys(edit self) {
+  self = if @press() is some(press) { :pointer(press) } else { :resting }
+}
 
 pub fn Control.speed_up(edit self) {
   match edit self {
@@ -59,10 +138,10 @@ pub fn Control.speed_up(edit self) {
 
 pub fn Control.slow_down(edit self) {
   :keys(stirrer) = self else return
-  self = if Harmonic.of(stirrer.level - 1) is some(level) {
-    :keys(Stirrer { ..stirrer, level })
+  if Harmonic.of(stirrer.level - 1) is some(level) {
+    self = :keys(Stirrer { ..stirrer, level })
   } else {
-    :resting
+    @stop_keys()
   }
 }
 
@@ -70,7 +149,7 @@ pub fn Control.slow_down(edit self) {
 pub fn Control.tick(edit self, instrument: Instrument, ticks_left: Int) {
   match edit self {
     :resting => {}
-    :pointer(grasp) => grasp.tick(ticks_left)
+    :pointer(press) => press.grasp.tick(ticks_left)
     :keys(stirrer) => stirrer.angle += stirrer.rate(instrument) * tick_seconds
   }
 }
@@ -78,7 +157,7 @@ pub fn Control.tick(edit self, instrument: Instrument, ticks_left: Int) {
 pub fn Control.target(self) -> Vector? {
   match self {
     :resting => none
-    :pointer(grasp) => grasp.target
+    :pointer(press) => press.grasp.target
     :keys(stirrer) => overhead + heading(stirrer.angle) * stir_radius
   }
 }

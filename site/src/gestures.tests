@@ -27,6 +27,12 @@ pub fn press(tab: BrowserTab, center: Vector = overhead) {
   tab.pointer_down()
 }
 
+// The keys give way only to a drag. This one ends where `press` would be.
+pub fn take_from_keys(tab: BrowserTab) {
+  press(tab, center: overhead - Vector { y: 20.0 })
+  tab.point_at(field, overhead.x + 55.0, overhead.y)
+}
+
 // Draws whole clockwise circles, at this many a second. A browser reports one move in each frame.
 pub fn circle(
   tab: BrowserTab,

@@ -1,7 +1,7 @@
 import test_tabs { BrowserTab, becomes_true, css, wait }
 import ./gestures {
   aim_for, airspeed, circle, circle_until, coach, field, is_green, kept, numbers_in, open_page,
-  press, stack, text_of,
+  press, stack, take_from_keys, text_of,
 }
 
 with test_tabs
@@ -82,7 +82,7 @@ test "letting go of a slat that has lurched or been braked gets a no" {
   tab.click(slat)
   aim_for(tab, level)
   wait(10500ms)
-  press(tab)
+  take_from_keys(tab)
   expect is_green(tab)
   circle_until(tab, pace, () => if pace > 0.0 {
     airspeed(tab) >= limit
@@ -160,7 +160,8 @@ test "a second finger doesn't take the swing, and a touch that's cut short hands
   tab = open_page()
   aim_for(tab, 3)
   wait(9s)
-  tab.finger_down(field, 0.0, -140.0)
+  tab.finger_down(field, 0.0, -120.0)
+  tab.finger_move(field, 0.0, -140.0)
   tab.finger_down(field, 100.0, -300.0, finger: 2)
   tab.finger_up(finger: 2)
   expect coach(tab) == "Steady! Let go and Ines will take it."
@@ -173,7 +174,7 @@ test "a window that loses the focus lets the swing coast, and hands nothing over
   tab = open_page()
   aim_for(tab, 3)
   wait(9s)
-  press(tab)
+  take_from_keys(tab)
   expect coach(tab) == "Steady! Let go and Ines will take it."
 
   // Hiding the tab is the one step that takes the focus from its window.

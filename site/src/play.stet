@@ -2,7 +2,7 @@
 import ./air { ticks_per_second }
 import ./band { Band, Friend }
 import ./coach { Outcome }
-import ./control { Control, Grasp }
+import ./control { Control, Press }
 import ./firefly { Firefly }
 import ./instrument { Instrument, Sound }
 import ./layout { Layout, layout_for }
@@ -27,7 +27,7 @@ pub live instrument = @band.player.whirl.instrument
 pub live mix = mix_of(@band, @layout)
 
 // Whether letting go now would hand the swing over.
-pub live is_ready = @control is not :resting and @band.can_hand_over()
+pub live is_ready = @control.is_swinging() and @band.can_hand_over()
 
 // The sound that the firefly leads her to, if her instrument can do a tune's due step.
 pub live wanted: Sound? = tune_book.due?.sound_on(@instrument)
@@ -80,7 +80,7 @@ task drop_on_blur {
 
   loop {
     await Window.wait_for(["blur"])
-    if @control is :pointer(_) { @control = :resting }
+    if @control.press() is some(press) { drop(press.pointer_id) }
   }
 }
 
@@ -107,7 +107,7 @@ pub fn offer() {
     return
   }
 
-  if @control is :keys(_) { @control = :resting }
+  @control.stop_keys()
   sound = @band.kept_by(friend) else panic("a friend keeps what she takes")
   announce(:taken(friend, sound))
   tune_book.hear_handover(sound)
@@ -121,29 +121,25 @@ action announce(latest: Outcome) {
   @outcome = none
 }
 
-// The first pointer to come down has the swing until it's lifted.
-pub fn grab(pointer_id: Int, place: Vector) {
-  if @control is not :pointer(_) { @control = :pointer(Grasp(pointer_id, place)) }
+// `pixel` is where the pointer is in the window, and `place` is where that is in the picture.
+pub fn grab(pointer_id: Int, pixel: Vector, place: Vector) {
+  @control.grab(Press(pointer_id, pixel, place))
 }
 
-pub fn drag(pointer_id: Int, place: Vector) {
-  if edit @control is :pointer(grasp) and grasp.pointer_id == pointer_id { grasp.move_to(place) }
+pub fn drag(pointer_id: Int, pixel: Vector, place: Vector) {
+  @control.drag(pointer_id, pixel, place)
 }
 
-// Lifting the pointer offers the swing to a friend, if it's sounding.
+// Lifting the pointer after a drag offers the swing to a friend, if it's sounding.
 pub fn let_go(pointer_id: Int) {
-  if not is_held_by(pointer_id) { return }
-  @control = :resting
-  if @band.player.whirl.sound() is not none { offer() }
+  claim before offer() { Control.lift returned true }
+
+  if @control.lift(pointer_id) and @band.player.whirl.sound() is not none { offer() }
 }
 
 // A gesture that the browser cuts short offers nothing.
 pub fn drop(pointer_id: Int) {
   claim never uses Band.hand_over
 
-  if is_held_by(pointer_id) { @control = :resting }
-}
-
-fn is_held_by(pointer_id: Int) -> Bool {
-  @control is :pointer(grasp) and grasp.pointer_id == pointer_id
+  _ = @control.lift(pointer_id)
 }

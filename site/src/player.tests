@@ -33,7 +33,7 @@ fn let_go(seconds: Int) -> List<Vector?> { List.filled(seconds * ticks_per_secon
 
 // Where her hand is wanted at each tick, for a pointer that's at one of these places in each frame.
 fn grasped(places: [Vector], ticks_per_frame: Int) -> List<Vector?> {
-  var grasp = Grasp(1, places[0]), path = List<Vector?>()
+  var grasp = Grasp(places[0]), path = List<Vector?>()
   for place in places {
     grasp.move_to(place)
     for ticks_left in reverse 1..=ticks_per_frame {

@@ -16,7 +16,7 @@ data Settled { harmonics: List<Int> = [], is_always_steady: Bool = true }
 // Draws clockwise loops from the ring's right, and listens from the twentieth second on. Each frame
 // sees the pointer's latest report.
 fn settle(tube: Tube, pace: F64, setting: Setting, seconds: Int = 60) -> Settled {
-  var player = Player(:tube(tube)), grasp = Grasp(1, overhead + Vector { x: 50.0 })
+  var player = Player(:tube(tube)), grasp = Grasp(overhead + Vector { x: 50.0 })
   var settled = Settled {}, ticks = 0, frame = 0.0
   while ticks < seconds * ticks_per_second {
     frame += 1.0

@@ -14,6 +14,12 @@ fn hold(tab: BrowserTab) { tab.finger_down(field, overhead.x + 50.0, overhead.y)
 fn is_held(tab: BrowserTab) -> Bool { tab.count(css("#field.holding")) == 1 }
 fn is_muted(tab: BrowserTab) -> Bool { tab.attribute(mute, "aria-pressed") == "true" }
 
+// The keys give way only to a drag. This one ends where `hold` would be.
+fn drag_from_keys(tab: BrowserTab) {
+  tab.finger_down(field, overhead.x + 50.0, overhead.y - 20.0)
+  tab.finger_move(field, overhead.x + 50.0, overhead.y)
+}
+
 // The first finger circles once a second until `is_over`, which has to come within ten seconds.
 fn swing_until(tab: BrowserTab, is_over: fn() -> Bool) {
   for move in 1..=100 {
@@ -38,7 +44,7 @@ test "a second finger changes the instrument, and the first goes on to swing it"
   // The keys make it steady in fewer steps than a finger would.
   aim_for(tab, 2)
   wait(9s)
-  hold(tab)
+  drag_from_keys(tab)
   expect is_green(tab)
   tap_with_second(tab, "Long tube")
   expect text_of(tab, ".rack [aria-pressed=true]") == "Long"
@@ -52,7 +58,7 @@ test "a second finger mutes and unmutes while the swing goes on, and so does a l
   tab = open_touch_screen()
   aim_for(tab, 2)
   wait(4s)
-  hold(tab)
+  drag_from_keys(tab)
   tap_with_second(tab, mute)
   expect is_muted(tab) and is_held(tab)
   swing_until(tab, () => true)

@@ -8,6 +8,8 @@ import ./ring { FireflyShape, NoteName, Ring }
 import ./scenery { Scenery }
 import ./sky { Sky }
 
+fn pixel_of(event: PointerEvent) -> Vector { Vector { x: event.client_x, y: event.client_y } }
+
 fn place_of(event: PointerEvent) -> Vector? {
   play.layout.place_at(
     Vector { x: event.x, y: event.y },
@@ -26,9 +28,13 @@ pub view Stage() {
       role="group"
       aria-label="A hillside at sunset"
       on.pointerdown={
-        if event.button == 0 and place_of(event) is some(place) { play.grab(event.id, place) }
+        if event.button == 0 and place_of(event) is some(place) {
+          play.grab(event.id, pixel_of(event), place)
+        }
       }
-      on.pointermove={if place_of(event) is some(place) { play.drag(event.id, place) }}
+      on.pointermove={
+        if place_of(event) is some(place) { play.drag(event.id, pixel_of(event), place) }
+      }
       on.pointerup={play.let_go(event.id)}
       // Otherwise a finger that lifts in mid circle is a fling, and the next tap only stops that.
       on.touchstart={event.prevent_default()}
