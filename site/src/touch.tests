@@ -159,3 +159,26 @@ test "a mouse that's released off a button doesn't press it, and the keyboard do
   tab.press_in(mute, each("enter", "space"))
   expect is_muted(tab)
 }
+
+// One finger is on the button while another touches the picture and lifts.
+fn tap_while_brushing(tab: BrowserTab, button: Str) {
+  tab.finger_down(button, 19.0, 19.0, finger: 2)
+  hold(tab)
+  tab.finger_up()
+  tab.finger_up(finger: 2)
+}
+
+test "a tap acts though another finger comes and goes during it" {
+  set_time_limit(120s)
+  tab = open_touch_screen()
+  stack(tab, "Short tube", 2)
+  for should_be_muted in [true, false] {
+    tap_while_brushing(tab, mute)
+    expect is_muted(tab) == should_be_muted
+  }
+
+  tap_while_brushing(tab, "Bull")
+  expect text_of(tab, ".rack [aria-pressed=true]") == "Bull" and kept(tab) == ["C4"]
+  tap_while_brushing(tab, "Stop all")
+  expect kept(tab).is_empty()
+}
