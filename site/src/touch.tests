@@ -1,7 +1,9 @@
 // Playing with two fingers: one swings, and the other presses the buttons.
 import math { tau }
 import test_tabs { BrowserTab, css, role, wait }
-import ./gestures { aim_for, field, is_green, kept, open_touch_screen, press, stack, text_of }
+import ./gestures {
+  aim_for, choose, field, is_green, kept, open_touch_screen, press, stack, text_of,
+}
 import ./hand { overhead }
 import ./instrument { instruments }
 import ./vector { heading }
@@ -181,4 +183,62 @@ test "a tap acts though another finger comes and goes during it" {
   expect text_of(tab, ".rack [aria-pressed=true]") == "Bull" and kept(tab) == ["C4"]
   tap_while_brushing(tab, "Stop all")
   expect kept(tab).is_empty()
+}
+
+// Every order in which the tapping finger, T, and another, O, can land and lift. A capital lands.
+const orders = ["TtOo", "TOto", "TOot", "OTto", "OTot", "OoTt"]
+
+fn tap_in_order(tab: BrowserTab, order: Str, button: Str, other: Str) {
+  for move in order.chars {
+    match move {
+      'T' => tab.finger_down(button, 19.0, 12.0, finger: 2)
+      't' => tab.finger_up(finger: 2)
+      'O' => tab.finger_down(other, 5.0, 5.0)
+      else => tab.finger_up()
+    }
+  }
+}
+
+test "a tap acts exactly once, in every order of two fingers, wherever the other lands" {
+  set_time_limit(300s)
+  other = each(field, css(".coach"))
+  tab = open_touch_screen()
+  for i, order in orders {
+    tap_in_order(tab, order, mute, other)
+    expect is_muted(tab) == (i % 2 == 0)
+  }
+}
+
+test "a tap on an instrument, Stop all or Leave tune acts in every order of two fingers" {
+  set_time_limit(300s)
+  order = each(orders)
+  tab = open_touch_screen()
+  stack(tab, "Short tube", 2)
+  choose(tab, :taps)
+  for button in ["Hornet", "Stop all", "Leave tune"] { tap_in_order(tab, order, button, field) }
+  expect text_of(tab, ".rack [aria-pressed=true]") == "Hornet"
+  expect kept(tab).is_empty() and text_of(tab, "#goal") == "Try for Open fifth"
+}
+
+test "two fingers on a button are one tap, even if either slides away" {
+  set_time_limit(120s)
+  (slider, first_up) = (each(0, 1, 2), each(1, 2))
+  tab = open_touch_screen()
+  tab.finger_down(mute, 14.0, 19.0)
+  tab.finger_down(mute, 24.0, 19.0, finger: 2)
+  if slider != 0 { tab.finger_move(mute, 19.0, 40.0, finger: slider) }
+  tab.finger_up(finger: first_up)
+  tab.finger_up(finger: 3 - first_up)
+  expect is_muted(tab)
+}
+
+test "the help and the books open to a tap, unless another finger stays down" {
+  set_time_limit(300s)
+  (order, opens) = each(("TOot", true), ("OTot", true), ("TOto", false), ("OTto", false))
+  tab = open_touch_screen()
+  for button in ["How to play", "Chord book", "Tune book"] {
+    tap_in_order(tab, order, button, field)
+    expect (tab.count(css("dialog")) == 1) == opens
+    if opens { tab.click("Close") }
+  }
 }
