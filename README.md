@@ -123,8 +123,9 @@ from the keys only once it has gone further.
 **One tap of a button, or one press of H, acts once.**
 
 - *Proved:* a key press that's marked as a repeat never offers the swing.
-- *Only tested:* that the page marks the repeats, and that a tap on an instrument, Mute or Stop all
-  acts exactly once, whatever other finger or mouse is down.
+- *Only tested:* that the page marks the repeats, and that a tap on an instrument, Mute, Stop all
+  or Leave tune acts exactly once, in whatever order the fingers land and lift. So is that a tap on
+  a friend stops her, whatever is swung across her.
 
 **Pitch wavers as the tip nears and leaves each ear.**
 
@@ -193,8 +194,9 @@ laptop, with a tune and without. Nothing checks the echo's length, or that it so
 - A slat that's left half wound stays so, since unwinding by itself would be an early reversal.
 - A touch that's cut short, or a window that loses the focus, hands nothing over. A hidden tab is
   paused and silent.
-- A second finger's tap acts as it lifts, unless it has slid over 15 pixels. It doesn't open the
-  help or either book, which would cover the swing.
+- A finger's tap on a button acts as it lifts, unless it has slid over 15 pixels. Two fingers on one
+  button are one tap. The help and the books don't open while another finger is still down, since
+  they would cover the swing.
 - A window that's smaller than a phone's, such as 320 by 256 at 400% zoom, leaves out the title and
   the instruments' pictures, and shows only the latest toast. Under 256 pixels high, things may
   still overlap.

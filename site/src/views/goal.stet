@@ -6,6 +6,7 @@ import ../chords { Chord }
 import ../tune_book { slips_in_words }
 import ../tunes { Tune }
 import ./progress { Progress }
+import ./tap_button { TapButton }
 
 pub view Goal() {
   var is_book_open = false
@@ -13,21 +14,22 @@ pub view Goal() {
 
   <aside aria-label="Chords and tunes">
     <div class="books">
-      <button class="open" aria-label="Chord book" on.click={@is_book_open = true}>
+      <TapButton class="open" aria-label="Chord book" opens_dialog={true} on.press={@is_book_open = true}>
         <Icon name={icons.book_open}/>
         <span class="words">"Chord book"</span>
         <b id="found">"{book.found_count}/{Chord.all.size}"</b>
-      </button>
-      <button
+      </TapButton>
+      <TapButton
         id="tune-book"
         class="open"
         aria-label="Tune book"
-        on.click={@is_tune_book_open = true}
+        opens_dialog={true}
+        on.press={@is_tune_book_open = true}
       >
         <Icon name={icons.music}/>
         <span class="words">"Tune book"</span>
         <b id="finished">"{tune_book.finished_count}/{Tune.all.size}"</b>
-      </button>
+      </TapButton>
     </div>
     if tune_book.playing is some(played) {
       <Progress played={played}/>

@@ -21,14 +21,15 @@ pub view Header() {
       >
         <Icon name={if speaker.is_muted { icons.volume_x } else { icons.volume_2 }}/>
       </TapButton>
-      <button
+      <TapButton
         class="tool"
         aria-label="How to play"
         data-tip="How to play"
-        on.click={@is_help_open = true}
+        opens_dialog={true}
+        on.press={@is_help_open = true}
       >
         <Icon name={icons.circle_question_mark}/>
-      </button>
+      </TapButton>
       if Friend.all.any(friend => not play.band.is_free(friend)) {
         <TapButton
           class="tool"
