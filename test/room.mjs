@@ -52,7 +52,31 @@ async function choose(book, page) {
   }
 }
 
-const windows = [[480, 320], [540, 400], [390, 420], [320, 360]];
+// This runs in the page. It gives the sizes on both sides of each of the style sheets' breakpoints.
+function breakpoints(side) {
+  const styles = [...document.styleSheets].flatMap((sheet) => [...sheet.cssRules]);
+  const conditions = styles.map((rule) => rule.conditionText).join();
+  const limits = conditions.matchAll(new RegExp(`(min-|max-)?${side}(?:: | ([<>])= )(\\d+)px`, "g"));
+  return [...limits].flatMap(([, bound, sign, pixels]) => {
+    return [+pixels, +pixels + (bound === "max-" || sign === "<" ? 1 : -1)];
+  });
+}
+
+// Every pair of these sizes and the breakpoints, and windows that are square or only just not.
+async function windowsFor(call) {
+  const sizes = async (side, least, more) =>
+    new Set([least, ...more, ...(await call(breakpoints, side))].filter((size) => size >= least));
+  const widths = await sizes("width", 320, [350, 390, 480, 540, 660, 880, 1400]);
+  const heights = await sizes("height", 256, [285, 360, 400, 419, 420, 700, 900]);
+  const squares = [...widths, ...heights].filter((size) => size > 320);
+  return [
+    ...[...widths].flatMap((width) => [...heights].map((height) => [width, height])),
+    ...squares.flatMap((size) => [[size - 1, size], [size, size], [size, size - 1], [size, size + 1]]),
+  ];
+}
+
+// A long goal with stray letters, the longest heading, and the widest steps.
+const goals = [["Chord book", "F major seventh"], ["Tune book", "First steps"], ["Tune book", "Storm"]];
 
 await step(async ({ call, until, resize, give }) => {
   // The sound is held back, so that the page goes on asking for a tap.
@@ -69,7 +93,8 @@ await step(async ({ call, until, resize, give }) => {
   assert.deepEqual(await call(() => texts("#chord, .notice")), ["Barbershop seventh", "Tap here for sound"]);
 
   const faults = [];
-  for (const [book, page] of [["Chord book", "F major seventh"], ["Tune book", "Storm"]]) {
+  const windows = await windowsFor(call);
+  for (const [book, page] of goals) {
     await call(choose, book, page);
     for (const [width, height] of windows) {
       await resize(width, height);
