@@ -50,8 +50,8 @@ chord to try for. Leave tune, choosing a chord or reloading abandons it.
 
 The rules are worked out 240 times a second, and each of those is a *tick*. The proofs are about
 the rules, and not about the page around them. That the page keeps time, passes on what she does,
-and shows and plays what the rules say is only tested. REVIEWS.md has cases where a tested rule
-falls short.
+and shows and plays what the rules say is only tested. REVIEWS.md has what reviews of earlier
+versions found, and some of that is still open.
 
 **A tube sounds a whole-numbered harmonic, which its airspeed chooses.** A note comes in at its
 threshold, and holds on until the airspeed is more than 1 m/s below that. Then it gives way to the
@@ -143,7 +143,8 @@ from the keys only once it has gone further.
   straight shake and slow circles make no sound. A pointer that stops leaves the swing to coast.
   However wildly she stirs, the first half second is silent, and the first second reaches no more
   than the lowest note or a growl. Slow is 0.6 turns a second, or 0.35 for the Bull, whose long
-  cord makes it growl from about 0.4.
+  cord makes it growl from about 0.4. Slow circles several times as wide as the ring may sound for a
+  moment.
 
 **A tune's steps are done in order, one at a time, and only by her own swing.**
 
@@ -178,8 +179,11 @@ listen to the built page in real time. test/speakers.mjs hears a note, both slat
 tab. test/ears.mjs hears the sound wheel and waver with the drawn tip, and all five voices at once,
 with each friend on her own side. A third, test/no_audio.mjs, checks that a browser with no audio
 says so and can still be played, and test/tap_after_swing.mjs that a tap straight after a swing isn't
-lost. Page tests check that nothing overlaps in twelve windows, from 320 by 256 through phones to a
-laptop, with a tune and without. Nothing checks the echo's length, or that it sounds pleasant.
+lost. Three more step its frames by hand. test/settling.mjs draws long runs of loops, and
+test/stopping.mjs aims at the friends through a swing. test/room.mjs checks that the title, the
+chord's name, the buttons, the steps and the friends are clear of each other, with a tune and
+without, in over 400 windows from 320 by 256 up. That's with one set of fonts, and one toast at a
+time. Nothing checks the echo's length, or that it sounds pleasant.
 
 ## Choices where the brief is silent
 
@@ -197,9 +201,10 @@ laptop, with a tune and without. Nothing checks the echo's length, or that it so
 - A finger's tap on a button acts as it lifts, unless it has slid over 15 pixels. Two fingers on one
   button are one tap. The help and the books don't open while another finger is still down, since
   they would cover the swing.
-- A window that's smaller than a phone's, such as 320 by 256 at 400% zoom, leaves out the title and
-  the instruments' pictures, and shows only the latest toast. Under 256 pixels high, things may
-  still overlap.
+- A window that's smaller than a phone's leaves out the title and the instruments' pictures, and
+  shows only the latest toast. That's one under 320 pixels high, or one under 568 wide unless it's
+  upright and at least 540 high. Below 320 by 256, things may still overlap.
+- An upright or square window has the tall picture, if it's at least 420 pixels high.
 - A chord counts in any octave, once it has been held for a second and a half with no stray note.
   Hiding the tab starts that time again. The book is kept in this browser.
 - Hiding the tab doesn't break a note off. One that she has just done, or that has already been a
@@ -209,7 +214,8 @@ laptop, with a tune and without. Nothing checks the echo's length, or that it so
   second. It's clockwise again when they stop. While it's out, the resting ring's own dot is hidden.
 - The coach is green only while it says "Steady!", though the ring may be green at other times.
 - The friends cheer for three seconds, but one who has "Ready!" or "Not yet!" to say says that.
-- A zoomed window, or an upright phone under 620 pixels high, shows only the due and next steps.
+- A window that's smaller than a phone's, or is upright and under 620 pixels high, shows only the
+  due and next steps.
 - A book that can't be read is an empty one.
 
 ## The code

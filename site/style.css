@@ -77,7 +77,7 @@ dl.shortcuts { font-size: 0.85rem }
 }
 
 @media (max-width: 1000px), (max-height: 480px) {
-  .dock { grid-template-columns: minmax(0, 3fr) minmax(0, 4.4fr); gap: 8px 16px }
+  .dock { grid-template-columns: minmax(15.5rem, 3fr) minmax(0, 4.4fr); gap: 8px 16px }
 }
 
 @media (max-width: 760px) and (orientation: portrait) {
@@ -100,14 +100,14 @@ dl.shortcuts { font-size: 0.85rem }
   .toast { min-height: 0; padding: 2px 2px 2px 12px; font-size: 0.85rem; line-height: 1.15 }
 }
 
-/* Zoom leaves a window that's smaller than any phone's. The views' own sheets ask the same. */
-@media (max-width: 567px) and (max-height: 319px), (max-width: 479px) and (min-aspect-ratio: 1) {
+/* These windows are smaller than a phone's, as zoom may leave them. The views' own sheets ask the same. */
+@media (max-height: 319px), (max-width: 567px) and (max-height: 539px), (max-width: 567px) and (orientation: landscape) {
   .dock { grid-template-columns: minmax(0, 1fr); gap: 3px; padding: 0 6px 2px }
   .coach { display: grid; place-items: center; min-height: 2lh; font-size: 0.8rem; line-height: 1.15 }
 
   /* There's room for only the latest toast, in the sky to the left of the ring. */
   .toasts { --toasts-inset: 45px auto auto 6px; width: 40vw; min-width: 0 }
-  .toast { gap: 0; min-height: 0; padding: 2px 0 2px 8px; font-size: 0.7rem; line-height: 1.15 }
+  .toast { gap: 0; min-height: 0; padding: 1px 0 1px 8px; font-size: 0.7rem; line-height: 1.05 }
   .toast button { width: 24px; min-width: 0; height: 24px; min-height: 0; margin: 0; padding: 0 }
   .toast:not(:last-child) { display: none }
 }

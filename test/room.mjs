@@ -28,8 +28,6 @@ function crowding() {
       const box = boxOf(element);
       if (!holds(new DOMRect(0, 0, innerWidth, innerHeight), box)) faults.add(`${thing} is cut off`);
       for (const [other, taken] of placed) {
-        // A toast soon goes, and may use the same patch of sky as the notice.
-        if (thing === ".toast" && other === ".notice") continue;
         if (overlaps(box, taken)) faults.add(`${thing} overlaps ${other}`);
       }
 
@@ -66,7 +64,7 @@ function breakpoints(side) {
 async function windowsFor(call) {
   const sizes = async (side, least, more) =>
     new Set([least, ...more, ...(await call(breakpoints, side))].filter((size) => size >= least));
-  const widths = await sizes("width", 320, [350, 390, 480, 540, 660, 880, 1400]);
+  const widths = await sizes("width", 320, [350, 368, 390, 480, 540, 660, 880, 1400]);
   const heights = await sizes("height", 256, [285, 360, 400, 419, 420, 700, 900]);
   const squares = [...widths, ...heights].filter((size) => size > 320);
   return [
@@ -91,6 +89,9 @@ await step(async ({ call, until, resize, give }) => {
   for (const harmonic of [2, 3, 5]) await give("3", harmonic);
   await until(() => texts(".toast").join().includes("Barbershop seventh"));
   assert.deepEqual(await call(() => texts("#chord, .notice")), ["Barbershop seventh", "Tap here for sound"]);
+
+  // The chord book's button is widest when it's full, but then there would be no goal or toast.
+  await call(() => (document.querySelector("#found").textContent = "10/10"));
 
   const faults = [];
   const windows = await windowsFor(call);

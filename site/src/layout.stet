@@ -10,8 +10,12 @@ pub table Layout | width: F64 | height: F64 | horizon: F64 | sky_low: F64 | sky_
   tall           | 460.0      | 690.0       | -258.0       | -345.0       | -490.0
 }
 
+// In a shorter window, the tall picture's friends would stand up among the buttons.
+const least_tall_window = 420
+
+// A square window counts as upright, as it does in the style sheets.
 pub fn layout_for(window_width: Int, window_height: Int) -> Layout {
-  if window_width < window_height { :tall } else { :wide }
+  if window_height >= max(window_width, least_tall_window) { :tall } else { :wide }
 }
 
 pub fn Layout.top(self) -> F64 { bottom - @height }

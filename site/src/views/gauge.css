@@ -79,7 +79,7 @@
   .needed::after { top: -3px; right: 1px }
 }
 
-@media (max-width: 567px) and (max-height: 319px), (max-width: 479px) and (min-aspect-ratio: 1) {
+@media (max-height: 319px), (max-width: 567px) and (max-height: 539px), (max-width: 567px) and (orientation: landscape) {
   .track { height: 20px; font-size: 0.72rem }
   .needle { height: 7px }
   .readout { margin-top: 3px; line-height: 1.2 }

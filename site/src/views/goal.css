@@ -59,7 +59,7 @@ aside {
 .tunes { grid-template-columns: minmax(0, 1fr) }
 
 @media (max-width: 760px), (max-height: 480px) {
-  aside { top: 8px; right: 12px; gap: 4px; --beside-tools: calc(100vw - 204px) }
+  aside { top: 8px; right: 12px; gap: 4px; --beside-tools: max(116px, 100vw - 220px) }
   .words { display: none }
   .books { gap: 4px }
   .open { gap: 4px; padding: 0 7px }
@@ -70,13 +70,15 @@ aside {
 }
 
 @media (max-width: 760px) and (orientation: portrait) {
+  /* This puts the letters below Stop all. */
+  #goal { min-height: 28px }
   .letters { max-width: 60vw }
 }
 
-@media (max-width: 567px) and (max-height: 319px), (max-width: 479px) and (min-aspect-ratio: 1) {
+@media (max-height: 319px), (max-width: 567px) and (max-height: 539px), (max-width: 567px) and (orientation: landscape) {
   aside { top: 4px; right: 6px; gap: 2px }
   .open { height: 28px; min-height: 0; padding: 0 8px; font-size: 0.8rem }
-  #goal { max-width: none; font-size: 0.8rem }
+  #goal { max-width: none; min-height: 0; font-size: 0.8rem }
   .letters { gap: 2px }
   .letters li { width: 18px; height: 18px; font-size: 0.65rem; line-height: 1 }
 }

@@ -14,7 +14,12 @@ pub view Goal() {
 
   <aside aria-label="Chords and tunes">
     <div class="books">
-      <TapButton class="open" aria-label="Chord book" opens_dialog={true} on.press={@is_book_open = true}>
+      <TapButton
+        class="open"
+        aria-label="Chord book"
+        opens_dialog={true}
+        on.press={@is_book_open = true}
+      >
         <Icon name={icons.book_open}/>
         <span class="words">"Chord book"</span>
         <b id="found">"{book.found_count}/{Chord.all.size}"</b>

@@ -40,29 +40,38 @@ h1 em { font-weight: 400; color: var(--sharp) }
 
 @media (max-width: 760px), (max-height: 480px) {
   header { top: 12px; left: 12px }
-  h1 { font-size: min(1.15rem, 4.7vw) }
+  h1 { font-size: min(1.15rem, 4.4vw) }
 }
 
-/* The one that stays has to be clear of a tune's steps. */
+/* Stop all would reach the books. */
+@media (max-width: 359px) {
+  .tool:not([aria-label]) :global(svg) { display: none }
+}
+
+/* The chord's name is beside it here. */
+@media (max-height: 480px) {
+  h1 { font-size: min(1.15rem, 2.9vw) }
+}
+
+/* The sky may be full of a tune's steps and the chord's name, but no friend stands by her shoulders. */
+@media (max-width: 1160px), (max-height: 700px) {
+  .notice { grid-area: 1 / 1 / 2 / 2; top: auto; bottom: 6px; max-width: 11rem; padding: 6px 12px; font-size: 0.85rem }
+}
+
+/* This leaves room for a toast under it. */
 @media (max-width: 760px) and (orientation: portrait) {
-  p.notice { top: auto; bottom: 226px; padding: 6px 12px; font-size: 0.85rem }
+  .notice { bottom: 54px }
 }
 
-@media (max-height: 480px) and (orientation: landscape) {
-  .notice { top: 84px; left: 12px; translate: none; max-width: 38vw }
-}
-
-@media (max-width: 567px) and (max-height: 319px), (max-width: 479px) and (min-aspect-ratio: 1) {
+@media (max-height: 319px), (max-width: 567px) and (max-height: 539px), (max-width: 567px) and (orientation: landscape) {
   header { top: 4px; left: 6px }
   h1 { display: none }
   .tools { gap: 4px; margin: 0 }
   .tool { min-width: 28px; height: 28px; min-height: 0; padding: 0 6px; font-size: 0.8rem }
 
   .notice {
-    top: 54px;
-    left: 6px;
-    translate: none;
-    max-width: 40vw;
+    bottom: 3px;
+    max-width: 7.5rem;
     min-height: 0;
     padding: 5px 8px;
     border-radius: 14px;

@@ -57,7 +57,7 @@
   .steps li:not(.due, .next) { display: none }
 }
 
-@media (max-width: 567px) and (max-height: 319px), (max-width: 479px) and (min-aspect-ratio: 1) {
+@media (max-height: 319px), (max-width: 567px) and (max-height: 539px), (max-width: 567px) and (orientation: landscape) {
   .heading { flex-direction: column; align-items: end }
   #tune { font-size: 0.8rem }
   .steps { flex-wrap: nowrap; max-width: none }

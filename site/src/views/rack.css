@@ -22,7 +22,7 @@ span { color: var(--cream); font-size: 0.8rem }
   svg { height: 28px }
 }
 
-@media (max-width: 567px) and (max-height: 319px), (max-width: 479px) and (min-aspect-ratio: 1) {
+@media (max-height: 319px), (max-width: 567px) and (max-height: 539px), (max-width: 567px) and (orientation: landscape) {
   button { height: 26px; min-height: 0; padding: 0; align-content: center; border-radius: 9px }
   svg { display: none }
   .needed::after { top: -2px; right: 1px }

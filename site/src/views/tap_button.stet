@@ -28,12 +28,12 @@ pub view TapButton(on.press, opens_dialog: Bool = false, children: view(), ...bu
     element.on_touchstart(event => {
       for finger in event.target_touches {
         tap = Tap { finger_id: finger.identifier, start: place_of(finger) }
-        if tap.finger_in(event.changed_touches) is some(_) { @taps.push(tap) }
+        if tap.finger_in(event.changed_touches) is not none { @taps.push(tap) }
       }
     })
 
     element.on_touchmove(event => @taps.retain(tap => not tap.has_slid(event.touches)))
-    element.on_touchcancel(event => @taps.retain(tap => tap.finger_in(event.touches) is some(_)))
+    element.on_touchcancel(event => @taps.retain(tap => tap.finger_in(event.touches) is not none))
     element.on_touchend(event => {
       if @taps.all(tap => tap.finger_in(event.changed_touches) is none) { return }
 
