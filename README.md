@@ -75,7 +75,8 @@ frames a second and a pointer that reports every frame or at least 25 times a se
 for ovals as wide as the ring and at least 0.6 as high, at 60 frames and reports a second.
 
 - *Only tested:* all of this, and that the firefly's pace gives its note. Settling usually takes a
-  few seconds, but a pace that's right by a threshold may take one last step after 20 s or more.
+  few seconds. Now and then a swing is 20 s or more in falling into step with her hand, and at a
+  pace that's right by a threshold, its note may change as it does.
 - *Beyond those limits,* a swing may not fall into step with her hand. It then surges by more than
   1 m/s, and can go to and fro between two notes. In a simulation of the swing, that began with
   ovals under 0.4 as high as they're wide, and with circles a quarter as wide as the ring. With 10

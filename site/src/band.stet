@@ -122,7 +122,7 @@ pub fn Band.pick_up(edit self, instrument: Instrument) {
   @player.pick_up(instrument)
 }
 
-pub fn Band.tick(edit self, target: Vector?) {
+pub fn Band.tick(edit self, target: Vector?, is_pointer_slow: Bool = false) {
   // Time alone never makes a friend start, stop or change her note.
   claim every friend: Friend { @kept_by(friend) == old @kept_by(friend) }
 
@@ -140,7 +140,7 @@ pub fn Band.tick(edit self, target: Vector?) {
     }
   }
 
-  @player.tick(target)
+  @player.tick(target, is_pointer_slow: is_pointer_slow)
   for edit part in @parts { tick_part(edit part) }
 }
 

@@ -13,9 +13,18 @@ const slat_step = 350
 // A click travels 15 pixels at most. The hundredth allows for a browser's rounding.
 const longest_click = 15.01
 
+// A pointer is slow if its moves come this many ticks apart, which is about 35 times a second.
+const slow_pointer_ticks = 7
+
 // Where a pointer wants her hand. If it strays beyond her reach it drags `offset` along, so that
 // circles drawn anywhere on the picture swing the instrument. `target` is on its way to `reported`.
-pub type Grasp { pub readonly target: Vector, reported: Vector, offset: Vector }
+pub type Grasp {
+  pub readonly target: Vector,
+  pub readonly is_slow: Bool = false,
+  reported: Vector,
+  offset: Vector,
+  ticks_since_move: Int = 0,
+}
 
 pub fn Grasp.new(place: Vector) -> Grasp {
   target = within_reach(place)
@@ -23,7 +32,13 @@ pub fn Grasp.new(place: Vector) -> Grasp {
 }
 
 pub fn Grasp.move_to(edit self, place: Vector) {
-  @reported = within_reach(place + @offset)
+  reported = within_reach(place + @offset)
+  if reported != @reported and @ticks_since_move > 0 {
+    @is_slow = @ticks_since_move >= slow_pointer_ticks
+    @ticks_since_move = 0
+  }
+
+  @reported = reported
   @offset = @reported - place
 }
 
@@ -32,6 +47,7 @@ pub fn Grasp.move_to(edit self, place: Vector) {
 pub fn Grasp.tick(edit self, ticks_left: Int) {
   require ticks_left >= 1
 
+  @ticks_since_move += 1
   @target += (@reported - @target) * (1.0 / F64(ticks_left))
 }
 
@@ -161,3 +177,5 @@ pub fn Control.target(self) -> Vector? {
     :keys(stirrer) => overhead + heading(stirrer.angle) * stir_radius
   }
 }
+
+pub fn Control.is_pointer_slow(self) -> Bool { self is :pointer(press) and press.grasp.is_slow }

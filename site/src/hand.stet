@@ -15,6 +15,9 @@ const idle_briskness = 5.0
 const memory_seconds = 0.22
 const jolt_seconds = 0.025
 
+// A hand that has stirred for this long without a halt is drawing loops.
+const start_seconds = 1.5
+
 // A hand that moves at this speed has half of its full grip on the swing.
 const half_grip_speed = 60.0
 
@@ -25,10 +28,12 @@ pub type Hand {
   pub readonly pull: Vector = Vector {},
   // This is the running average of speed squared.
   energy: F64 = 0.0,
-  // `swirl` is the running average of how fast the velocity turns, with each tick weighted by the
-  // energy, and `weight` is the average of those weights.
+  // `swirl` is the weighted running average of how fast the velocity turns, and `weight` is the
+  // average of the weights.
   swirl: F64 = 0.0,
   weight: F64 = 0.0,
+  // How long she has been stirring without a halt.
+  seconds: F64 = 0.0,
 }
 
 pub fn Hand.new() -> Hand { Hand {} }
@@ -50,15 +55,24 @@ pub fn Hand.tick(edit self, target: Vector?) {
     @energy = 0.0
     @swirl = 0.0
     @weight = 0.0
+    @seconds = 0.0
     return
   }
 
-  // The velocity turns once in each loop, whatever its shape and however jerkily it's reported. The
-  // energy hardly changes around a loop, so this gives the true pace, and the swing can fall into
-  // step. It's near zero just after a halt, so the sharp turn at each end of a shake doesn't count.
+  @seconds += tick_seconds
   @energy += (speed_squared - @energy) * tick_seconds / memory_seconds
-  @swirl += (@energy * turned / tick_seconds - @swirl) * tick_seconds / memory_seconds
-  @weight += (@energy - @weight) * tick_seconds / memory_seconds
+
+  // At first a tick counts by its own speed, so the sharp turns of a shake or a flick count for
+  // little. That makes an oval or a jerky circle feel slow, and the swing can't fall into step. So
+  // later ticks count alike, which gives the true pace: the velocity turns once in any loop.
+  (swirl, weight) = if @seconds < start_seconds {
+    (@velocity.cross(acceleration), speed_squared)
+  } else {
+    (@energy * turned / tick_seconds, @energy)
+  }
+
+  @swirl += (swirl - @swirl) * tick_seconds / memory_seconds
+  @weight += (weight - @weight) * tick_seconds / memory_seconds
 }
 
 pub fn within_reach(point: Vector) -> Vector { overhead + (point - overhead).limited_to(reach) }

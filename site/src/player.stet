@@ -25,7 +25,7 @@ pub fn Player.pick_up(edit self, instrument: Instrument) {
 }
 
 // `target` is where she wants her hand, if she's swinging.
-pub fn Player.tick(edit self, target: Vector?) {
+pub fn Player.tick(edit self, target: Vector?, is_pointer_slow: Bool = false) {
   claim @whirl.follows(old @whirl)
 
   // She's credited with no more of a turn than the instrument has just made.
@@ -35,6 +35,6 @@ pub fn Player.tick(edit self, target: Vector?) {
   claim @streak == (old @streak).after(@whirl.sound(), @whirl.step(), @whirl.airspeed)
 
   @hand.tick(target)
-  @whirl.drive(@hand)
+  @whirl.drive(@hand, is_pointer_slow: is_pointer_slow)
   @streak.tick(@whirl.sound(), @whirl.step(), @whirl.airspeed)
 }

@@ -25,7 +25,7 @@ fn settle(tube: Tube, pace: F64, setting: Setting, seconds: Int = 60) -> Settled
     ticks_by_now = (frame * F64(ticks_per_second) / setting.frames).floor().to_int_clamped()
     while ticks < ticks_by_now {
       grasp.tick(ticks_by_now - ticks)
-      player.tick(grasp.target)
+      player.tick(grasp.target, is_pointer_slow: grasp.is_slow)
       ticks += 1
       if ticks < 20 * ticks_per_second { continue }
       harmonic = if player.whirl.sound() is some(:note(note)) { note.harmonic } else { 0 }

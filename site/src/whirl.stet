@@ -25,9 +25,9 @@ const support = 0.6
 // The air takes about this long to catch up with the swing, which evens out each turn.
 const air_lag_seconds = 0.3
 
-// Faster air takes longer to follow a small ripple, and a whole second at this airspeed. A slow
-// pointer whose reports drift against the frames skips now and then, and at the high notes that
-// would otherwise be a surge of over 1 m/s.
+// A slow pointer whose reports drift against the frames skips now and then, and at the high notes
+// that would be a surge of over 1 m/s. So under such a pointer, faster air takes longer to follow a
+// small ripple, and a whole second at this airspeed.
 const sluggish_airspeed = 3000.0
 const largest_ripple = 150.0
 
@@ -117,13 +117,14 @@ pub fn Whirl.step(self) -> Step {
 }
 
 // One tick in the player's hand.
-pub fn Whirl.drive(edit self, hand: Hand) {
+pub fn Whirl.drive(edit self, hand: Hand, is_pointer_slow: Bool = false) {
   claim @instrument == old @instrument
 
   // The wrist leans toward the hand's own pace, and the hand's pull tugs the far end into step.
   wrist = (wrist_strength * (hand.stir_rate() - @rate)).clamp(-strongest_wrist, strongest_wrist)
   tug = hand.pull.limited_to(@strongest_tug() * @length()).cross(heading(@angle)) / @length()
-  @push(hand.grip() * (wrist + tug + @drag() - support * @weight()))
+  force = hand.grip() * (wrist + tug + @drag() - support * @weight())
+  @push(force, evens_ripples: is_pointer_slow)
 }
 
 // A hanging instrument is easily tugged about. A whirling one is only nudged, since a hard tug into
@@ -148,10 +149,10 @@ fn Whirl.drag(self) -> F64 { @rate * (friction + air_drag * @rate.abs()) }
 fn Whirl.weight(self) -> F64 { gravity * @angle.cos() }
 
 // One tick under this force, and under weight and drag.
-fn Whirl.push(edit self, force: F64) {
+fn Whirl.push(edit self, force: F64, evens_ripples: Bool = false) {
   @rate = (@rate + (force + @weight() - @drag()) * tick_seconds).clamp(-top_rate, top_rate)
   gap = @rate.abs() * @length() - @flow
-  ripple = gap.clamp(-largest_ripple, largest_ripple)
+  ripple = if evens_ripples { gap.clamp(-largest_ripple, largest_ripple) } else { 0.0 }
   ripple_lag_seconds = max(air_lag_seconds, @flow / sluggish_airspeed)
   @flow += ((gap - ripple) / air_lag_seconds + ripple / ripple_lag_seconds) * tick_seconds
   @airspeed = @flow.to_int_clamped(0, top_airspeed)
