@@ -15,8 +15,9 @@ const idle_briskness = 5.0
 const memory_seconds = 0.22
 const jolt_seconds = 0.025
 
-// A hand that has stirred for this long without a halt is drawing loops.
-const start_seconds = 1.5
+// A hand that has stirred for this long without a halt is drawing loops, and the swing has about
+// caught up with it.
+const start_seconds = 3.0
 
 // A hand that moves at this speed has half of its full grip on the swing.
 const half_grip_speed = 60.0
