@@ -18,7 +18,12 @@ async function loop({ pace, seconds, settling = 20, frames = 60, reports = 60, h
 
 const runs = [
   ["1", "F4", { pace: 1.56, height: 0.6, seconds: 60 }],
+  ["1", "A4", { pace: 1.99, height: 0.6, seconds: 60 }],
+  ["1", "C5", { pace: 2.37, height: 0.6, seconds: 60 }],
+  ["1", "F4", { pace: 1.48, height: 0.7, seconds: 60 }],
   ["1", "E♭5", { pace: 2.8, height: 0.6, seconds: 60 }],
+  // This is only just holding on, so the least jolt from the frame loop would lose it.
+  ["1", "F5", { pace: 2.8, seconds: 60 }],
   ["3", "C6", { pace: 3.42, reports: 25, seconds: 125 }],
   ["3", "C6", { pace: 3.32, reports: 30, frames: 120, seconds: 125 }],
   ["3", "C6", { pace: 3.35, reports: 15, frames: 15, seconds: 125 }],

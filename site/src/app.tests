@@ -93,7 +93,7 @@ test "the swing builds at the same speed, whatever the screen's frame rate" {
   // Those two seconds are 480 ticks. The gauge rounds down to a tenth.
   var player = Player(:tube(:short)), keys = Control.keys(Stirrer { level: 8 })
   for _ in 0..480 {
-    keys.tick(player.whirl.instrument, 1)
+    keys.tick(player.whirl.instrument, 1.0)
     player.tick(keys.target())
   }
 

@@ -9,7 +9,7 @@ import ./tube { Harmonic, Tube }
 fn swinging(instrument: Instrument, level: Harmonic) -> Whirl {
   var player = Player(instrument), keys = Control.keys(Stirrer { level })
   for _ in 0..9 * ticks_per_second {
-    keys.tick(instrument, 1)
+    keys.tick(instrument, 1.0)
     player.tick(keys.target())
   }
 

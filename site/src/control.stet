@@ -44,11 +44,11 @@ pub fn Grasp.move_to(edit self, place: Vector) {
 
 // A pointer is reported only once in a frame, so its move is spread over the frame's ticks. On a
 // slow screen, jumps would jerk her hand about, and it would feel less of the circle.
-pub fn Grasp.tick(edit self, ticks_left: Int) {
-  require ticks_left >= 1
+pub fn Grasp.tick(edit self, ticks_left: F64) {
+  require ticks_left >= 1.0
 
   @ticks_since_move += 1
-  @target += (@reported - @target) * (1.0 / F64(ticks_left))
+  @target += (@reported - @target) * (1.0 / ticks_left)
 }
 
 // A pointer that's down on the picture. It's at `pixel` in the window, and has gone `travel` pixels
@@ -161,8 +161,9 @@ pub fn Control.slow_down(edit self) {
   }
 }
 
-// `ticks_left` is how many ticks the frame still has, counting this one.
-pub fn Control.tick(edit self, instrument: Instrument, ticks_left: Int) {
+// `ticks_left` is how many ticks the frame still has, counting this one. It includes the part of a
+// tick that's carried to the next frame, or her hand would be jolted whenever those parts add up.
+pub fn Control.tick(edit self, instrument: Instrument, ticks_left: F64) {
   match edit self {
     :resting => {}
     :pointer(press) => press.grasp.tick(ticks_left)

@@ -40,11 +40,11 @@ task run {
     last_frame = now
     ticks = ticks_due.floor().to_int_clamped()
     ticks_due -= F64(ticks)
-    for ticks_left in reverse 1..=ticks { tick(ticks_left) }
+    for ticks_left in reverse 1..=ticks { tick(F64(ticks_left) + ticks_due) }
   }
 }
 
-fn tick(ticks_left: Int) {
+fn tick(ticks_left: F64) {
   @control.tick(@instrument, ticks_left)
   before = @band.player.whirl
   @band.tick(@control.target(), is_pointer_slow: @control.is_pointer_slow())

@@ -37,7 +37,7 @@ fn grasped(places: [Vector], ticks_per_frame: Int) -> List<Vector?> {
   for place in places {
     grasp.move_to(place)
     for ticks_left in reverse 1..=ticks_per_frame {
-      grasp.tick(ticks_left)
+      grasp.tick(F64(ticks_left))
       path.push(grasp.target)
     }
   }

@@ -22,9 +22,9 @@ fn settle(tube: Tube, pace: F64, setting: Setting, seconds: Int = 60) -> Settled
     frame += 1.0
     angle = tau * pace * (frame * setting.reports / setting.frames + 1e-9).floor() / setting.reports
     grasp.move_to(overhead + Vector { x: angle.cos(), y: setting.height * angle.sin() } * 50.0)
-    ticks_by_now = (frame * F64(ticks_per_second) / setting.frames).floor().to_int_clamped()
-    while ticks < ticks_by_now {
-      grasp.tick(ticks_by_now - ticks)
+    ticks_by_now = frame * F64(ticks_per_second) / setting.frames
+    while F64(ticks + 1) <= ticks_by_now {
+      grasp.tick(ticks_by_now - F64(ticks))
       player.tick(grasp.target, is_pointer_slow: grasp.is_slow)
       ticks += 1
       if ticks < 20 * ticks_per_second { continue }
