@@ -79,7 +79,7 @@ for ovals as wide as the ring and at least 0.6 as high, at 60 frames and reports
   pace that's right by a threshold, its note may change as it does.
 - *Beyond those limits,* a swing may not fall into step with her hand. It then surges by more than
   1 m/s, and can go to and fro between two notes. In a simulation of the swing, that began with
-  ovals under 0.4 as high as they're wide, and with circles a quarter as wide as the ring. With 10
+  ovals about 0.4 as high as they're wide, and with circles a quarter as wide as the ring. With 10
   frames or reports a second, fast circles gave a lower note or none.
 - *No screen can follow* a pointer that goes about half a turn from one frame to the next. At 15
   frames a second, that's from about 6.5 turns a second, which is twice the pace for the top note.

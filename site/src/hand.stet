@@ -17,7 +17,7 @@ const jolt_seconds = 0.025
 
 // A hand that has stirred for this long without a halt is drawing loops, and the swing has about
 // caught up with it.
-const start_seconds = 3.0
+const start_seconds = 2.9
 
 // A hand that moves at this speed has half of its full grip on the swing.
 const half_grip_speed = 60.0
