@@ -191,6 +191,8 @@ time. Nothing checks the echo's length, or that it sounds pleasant.
 - Tubes sound harmonics 2 to 8. Like a real whirly tube, they never sound the fundamental.
 - The lowest note has no note under it, and the brief says that a tube is silent below the lowest
   threshold. So it stops there, and circles right at that edge still make it come and go.
+- Ovals within the limits give the same note as circles at their pace, though they feel slower for
+  the first three seconds.
 - A note fades in 90 ms, and an echo follows it for up to 1.6 s. No new sound is made below the
   threshold.
 - The waver is about a third of its real size, so that it doesn't blur neighboring notes.
