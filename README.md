@@ -50,8 +50,7 @@ chord to try for. Leave tune, choosing a chord or reloading abandons it.
 
 The rules are worked out 240 times a second, and each of those is a *tick*. The proofs are about
 the rules, and not about the page around them. That the page keeps time, passes on what she does,
-and shows and plays what the rules say is only tested. REVIEWS.md has what reviews of earlier
-versions found, and some of that is still open.
+and shows and plays what the rules say is only tested.
 
 **A tube sounds a whole-numbered harmonic, which its airspeed chooses.** A note comes in at its
 threshold, and holds on until the airspeed is more than 1 m/s below that. Then it gives way to the
@@ -220,6 +219,8 @@ time. Nothing checks the echo's length, or that it sounds pleasant.
 - A window that's smaller than a phone's, or is upright and under 620 pixels high, shows only the
   due and next steps.
 - A book that can't be read is an empty one.
+- High contrast hides the gauge's needle and lit rung.
+- H and X need a keyboard layout that types those letters.
 
 ## The code
 
