@@ -1,8 +1,9 @@
 import math { tau }
 import test_tabs { BrowserTab, becomes_true, css, open_blank_tab, role, wait }
 import ./control { Control, Stirrer }
-import ./gestures { aim_for, circle, field, numbers_in, open_page, press, rung, text_of }
+import ./gestures { aim_for, field, numbers_in, open_page, rung, text_of }
 import ./player { Player }
+import ./pointer { take_hold }
 import ./vector { Vector }
 
 with test_tabs
@@ -27,10 +28,9 @@ test "her hand follows the pointer only while it's down, and the tube hangs from
 test "circles swing the tube even far from her hand" {
   set_time_limit(120s)
   tab = open_page()
-  corner = Vector { x: -330.0, y: -220.0 }
-  press(tab, center: corner)
+  var pointer = take_hold(tab, center: Vector { x: -330.0, y: -220.0 })
   expect not is_sounding(tab)
-  circle(tab, 1.5, 4, center: corner)
+  pointer.circle(1.5, 2600ms)
   expect is_sounding(tab)
 }
 
@@ -102,10 +102,11 @@ test "the swing builds at the same speed, whatever the screen's frame rate" {
 
 test "the pointer's pace gives the same note, whatever the screen's frame rate" {
   set_time_limit(300s)
-  (frame_rate, pace, turns) = each((12, 1.0, 5), (15, 1.8, 8), (18, 2.2, 9))
+  (frame_rate, pace, time) = each((12, 1.0, 5s), (15, 1.8, 4400ms), (18, 2.2, 4100ms))
   tab = open_page()
-  press(tab)
-  circle(tab, pace, turns, frame_rate: frame_rate)
+  var pointer = take_hold(tab)
+  pointer.frame_rate = frame_rate
+  pointer.circle(pace, time)
 
   // The tip of the short tube is 130 cm out, and each 330 cm/s of its speed is a harmonic.
   harmonic = (pace * tau * 130.0 / 330.0).floor().to_int_clamped()
@@ -255,7 +256,7 @@ test "the page fits a phone either way up, and the pointer still lands where it 
 
 test "her hand comes back after the window has been too short for the picture" {
   tab = open_page()
-  press(tab)
+  _ = take_hold(tab)
   tab.resize(320, 100)
   wait(200ms)
   expect tab.bounding_box(field).height == 0.0

@@ -1,6 +1,7 @@
 // A click on the picture isn't a swing.
 import test_tabs { BrowserTab, css, wait }
-import ./gestures { aim_for, circle, coach, is_green, kept, open_page, press, rung, stack }
+import ./gestures { aim_for, coach, is_green, kept, open_page, rung, stack }
+import ./pointer { take_hold }
 
 with test_tabs
 
@@ -130,12 +131,12 @@ test "every longer drag takes the swing from the keys, and offers it" {
 test "the keys work during a press, and it can still become a swing once they've stopped" {
   set_time_limit(300s)
   tab = open_with_keys_on_g4()
-  press(tab)
+  var pointer = take_hold(tab)
   tab.press("up")
   wait(9s)
   tab.press("h")
   expect kept(tab) == ["C4", "C5"]
-  circle(tab, 1.0, 3, frame_rate: 15)
+  pointer.circle(1.0, 3s)
   expect rung(tab) == "C4"
 }
 

@@ -1,10 +1,10 @@
 import test_tabs { BrowserTab, css, wait }
 import ./air { ticks_per_second }
-import ./gestures { choose, circle_until, coach, field, numbers_in, open_page, press, text_of }
-import ./hand { overhead }
+import ./gestures { choose, coach, numbers_in, open_page, text_of }
 import ./instrument { instruments }
+import ./pointer { Pointer, take_hold }
 import ./stirring { circles }
-import ./vector { Vector, heading }
+import ./vector { Vector }
 
 test "circles at the firefly's pace make the sound that it's leading to, either way round" {
   (instrument, way) = (each(instruments), each(1.0, -1.0))
@@ -76,8 +76,8 @@ test "it's drawn going anticlockwise when she does" with test_tabs {
   set_time_limit(120s)
   tab = open_page()
   choose(tab, :taps)
-  press(tab)
-  circle_until(tab, -2.0, () => text_of(tab, "#sound") != "Silent")
+  var pointer = take_hold(tab)
+  expect pointer.circle_until(-2.0, 10s, () => text_of(tab, "#sound") != "Silent")
   before = drawn_degrees(tab)
   wait(200ms)
   expect (before - drawn_degrees(tab)).floor_mod(360.0).is_near(1.41 * 72.0, 3.0)
@@ -91,17 +91,12 @@ test "it takes the place of the ring's dot, but reduced motion leaves it out" wi
   expect not tab.is_visible(css(".firefly")) and tab.is_visible(css(".ghost-pointer"))
 }
 
-// Keeps the pointer on the ring beside the firefly until `is_over`, which has to come within 20 s.
-fn follow_until(tab: BrowserTab, is_over: fn() -> Bool) {
-  tab.set_frame_rate(15)
-  for _ in 0..300 {
-    place = overhead + heading(drawn_degrees(tab).to_radians()) * 50.0
-    tab.point_at(field, place.x, place.y)
-    wait(1s / 15)
-    if is_over() { return }
-  }
-
-  panic("twenty seconds of following weren't enough")
+// Keeps the pointer on the ring beside the firefly, for as long as there is one.
+fn follow_firefly(edit pointer: Pointer) {
+  tab = copy pointer.tab
+  expect pointer.steer_until(_ => drawn_degrees(tab).to_radians(), 20s, () => {
+    tab.count(css(".firefly")) == 0
+  })
 }
 
 test "following it plays Hill call with no slips, and the long tube's C4 does for another tune"
@@ -110,13 +105,13 @@ test "following it plays Hill call with no slips, and the long tube's C4 does fo
   tab = open_page()
   choose(tab, :hill_call)
   tab.click("Long tube")
-  press(tab)
-  follow_until(tab, () => tab.count(css(".firefly")) == 0)
+  var pointer = take_hold(tab)
+  follow_firefly(edit pointer)
   expect tab.is_visible("You played Hill call with no slips.")
 
   tab.press_in("Tune book", "enter")
   tab.press_in("First steps", "enter")
   expect text_of(tab, ".rack .needed") == "Long | Short"
-  follow_until(tab, () => tab.count(css(".firefly")) == 0)
+  follow_firefly(edit pointer)
   expect text_of(tab, ".steps .done") == "C4" and coach(tab) == "Pick a starred instrument."
 }

@@ -1,9 +1,6 @@
-// Helpers that play the page as a person would.
-import math { tau }
+// Helpers that open the page, play it by its keys and buttons, and read what it shows.
 import test_tabs { BrowserTab, css, open_blank_tab, open_tab, wait }
-import ./hand { overhead }
 import ./tunes { Tune }
-import ./vector { Vector, heading }
 
 pub const field = css("#field")
 
@@ -20,47 +17,6 @@ pub fn open_touch_screen() -> BrowserTab {
   tab.visit("/")
   tab.set_frame_rate(10)
   tab
-}
-
-pub fn press(tab: BrowserTab, center: Vector = overhead) {
-  tab.point_at(field, center.x + 55.0, center.y)
-  tab.pointer_down()
-}
-
-// The keys give way only to a drag. This one ends where `press` would be.
-pub fn take_from_keys(tab: BrowserTab) {
-  press(tab, center: overhead - Vector { y: 20.0 })
-  tab.point_at(field, overhead.x + 55.0, overhead.y)
-}
-
-// Draws whole clockwise circles, at this many a second. A browser reports one move in each frame.
-pub fn circle(
-  tab: BrowserTab,
-  pace: F64,
-  turns: Int,
-  center: Vector = overhead,
-  frame_rate: Int = 25,
-) {
-  tab.set_frame_rate(frame_rate)
-  moves = (F64(turns * frame_rate) / pace).round().to_int_clamped()
-  for move in 1..=moves {
-    place = center + heading(tau * F64(turns * move) / F64(moves)) * 55.0
-    tab.point_at(field, place.x, place.y)
-    wait(1s / frame_rate)
-  }
-}
-
-// Goes on from whole circles at another pace, until `is_over`. That has to come within ten seconds.
-pub fn circle_until(tab: BrowserTab, pace: F64, is_over: fn() -> Bool) {
-  tab.set_frame_rate(25)
-  for move in 1..=250 {
-    place = overhead + heading(tau * pace * F64(move) / 25.0) * 55.0
-    tab.point_at(field, place.x, place.y)
-    wait(1s / 25)
-    if is_over() { return }
-  }
-
-  panic("ten seconds of circles weren't enough")
 }
 
 // The numbers in an attribute such as "translate(3 -4.5)".

@@ -1,8 +1,8 @@
 import test_tabs { BrowserTab, becomes_true, css, wait }
 import ./gestures {
-  aim_for, airspeed, circle, circle_until, coach, field, is_green, kept, numbers_in, open_page,
-  press, stack, take_from_keys, text_of,
+  aim_for, airspeed, coach, field, is_green, kept, numbers_in, open_page, stack, text_of,
 }
+import ./pointer { take_from_keys, take_hold }
 
 with test_tabs
 
@@ -61,15 +61,15 @@ test "a fifth swing is refused until a friend is stopped, and then it's hers" {
 test "letting go hands over only a steady swing" {
   set_time_limit(240s)
   tab = open_page()
-  press(tab)
-  circle(tab, 1.4, 3)
-  tab.pointer_up()
+  var pointer = take_hold(tab)
+  pointer.circle(1.4, 2200ms)
+  pointer.lift()
   expect coach(tab).starts_with("Not yet!") and kept(tab).is_empty()
 
-  press(tab)
-  circle(tab, 1.4, 6)
+  pointer = take_hold(tab)
+  pointer.circle(1.4, 4300ms)
   expect coach(tab) == "Steady! Let go and Ines will take it."
-  tab.pointer_up()
+  pointer.lift()
   expect kept(tab) == ["G4"]
 }
 
@@ -82,16 +82,16 @@ test "letting go of a slat that has lurched or been braked gets a no" {
   tab.click(slat)
   aim_for(tab, level)
   wait(10500ms)
-  take_from_keys(tab)
+  var pointer = take_from_keys(tab)
   expect is_green(tab)
-  circle_until(tab, pace, () => if pace > 0.0 {
+  expect pointer.circle_until(pace, 10s, () => if pace > 0.0 {
     airspeed(tab) >= limit
   } else {
     airspeed(tab) <= limit
   })
 
   expect not is_green(tab) and text_of(tab, "#sound").starts_with("Growling")
-  tab.pointer_up()
+  pointer.lift()
   expect coach(tab) == "Not yet! That was 0 of 3 steady turns." and kept(tab).is_empty()
 }
 
@@ -174,7 +174,7 @@ test "a window that loses the focus lets the swing coast, and hands nothing over
   tab = open_page()
   aim_for(tab, 3)
   wait(9s)
-  take_from_keys(tab)
+  _ = take_from_keys(tab)
   expect coach(tab) == "Steady! Let go and Ines will take it."
 
   // Hiding the tab is the one step that takes the focus from its window.

@@ -1,38 +1,15 @@
 // Playing with two fingers: one swings, and the other presses the buttons.
-import math { tau }
 import test_tabs { BrowserTab, css, role, wait }
-import ./gestures {
-  aim_for, choose, field, is_green, kept, open_touch_screen, press, stack, text_of,
-}
-import ./hand { overhead }
+import ./gestures { aim_for, choose, field, is_green, kept, open_touch_screen, stack, text_of }
 import ./instrument { instruments }
-import ./vector { heading }
+import ./pointer { take_from_keys, take_hold }
 
 with test_tabs
 
 const mute = role(:button, "Mute")
 
-fn hold(tab: BrowserTab) { tab.finger_down(field, overhead.x + 50.0, overhead.y) }
 fn is_held(tab: BrowserTab) -> Bool { tab.count(css("#field.holding")) == 1 }
 fn is_muted(tab: BrowserTab) -> Bool { tab.attribute(mute, "aria-pressed") == "true" }
-
-// The keys give way only to a drag. This one ends where `hold` would be.
-fn drag_from_keys(tab: BrowserTab) {
-  tab.finger_down(field, overhead.x + 50.0, overhead.y - 20.0)
-  tab.finger_move(field, overhead.x + 50.0, overhead.y)
-}
-
-// The first finger circles once a second until `is_over`, which has to come within ten seconds.
-fn swing_until(tab: BrowserTab, is_over: fn() -> Bool) {
-  for move in 1..=100 {
-    place = overhead + heading(tau * F64(move) / 10.0) * 50.0
-    tab.finger_move(field, place.x, place.y)
-    wait(100ms)
-    if move % 10 == 0 and is_over() { return }
-  }
-
-  panic("ten seconds of circles weren't enough")
-}
 
 fn tap_with_second(tab: BrowserTab, button: Str) {
   tab.finger_down(button, 19.0, 19.0, finger: 2)
@@ -46,12 +23,12 @@ test "a second finger changes the instrument, and the first goes on to swing it"
   // The keys make it steady in fewer steps than a finger would.
   aim_for(tab, 2)
   wait(9s)
-  drag_from_keys(tab)
+  var finger = take_from_keys(tab, device: :finger)
   expect is_green(tab)
   tap_with_second(tab, "Long tube")
   expect text_of(tab, ".rack [aria-pressed=true]") == "Long"
   expect text_of(tab, ".readout") == "Airspeed 0.0 m/s Silent" and kept(tab).is_empty()
-  swing_until(tab, () => text_of(tab, ".ladder [aria-current=true]") == "F3")
+  expect finger.circle_until(1.0, 10s, () => text_of(tab, ".ladder [aria-current=true]") == "F3")
   expect kept(tab).is_empty()
 }
 
@@ -60,14 +37,14 @@ test "a second finger mutes and unmutes while the swing goes on, and so does a l
   tab = open_touch_screen()
   aim_for(tab, 2)
   wait(4s)
-  drag_from_keys(tab)
+  var finger = take_from_keys(tab, device: :finger)
   tap_with_second(tab, mute)
   expect is_muted(tab) and is_held(tab)
-  swing_until(tab, () => true)
+  finger.circle(1.0, 1s)
   expect text_of(tab, "#sound") == "Harmonic 2 · 264 Hz"
   tap_with_second(tab, mute)
   expect not is_muted(tab) and is_held(tab)
-  tab.finger_up()
+  finger.lift()
   tab.tap(mute)
   expect is_muted(tab)
 }
@@ -77,8 +54,8 @@ test "a finger plays a tune, and a second one leaves it while the swing goes on"
   tab = open_touch_screen()
   tab.tap("Tune book")
   tab.tap("First steps")
-  hold(tab)
-  swing_until(tab, () => text_of(tab, ".steps .done") == "C4")
+  var finger = take_hold(tab, device: :finger)
+  expect finger.circle_until(1.0, 10s, () => text_of(tab, ".steps .done") == "C4")
   tap_with_second(tab, "Leave tune")
   expect text_of(tab, "#goal") == "Try for Open fifth"
   expect is_held(tab) and text_of(tab, "#sound") == "Harmonic 2 · 264 Hz"
@@ -90,14 +67,14 @@ type Company = nothing | mouse | swinging | lifts_first | lands_second | resting
 // The finger slips by a few pixels, as a real one does.
 fn tap_in(company: Company, tab: BrowserTab, button: Str) {
   match company {
-    :mouse => press(tab)
-    :swinging | :lifts_first => hold(tab)
+    :mouse => _ = take_hold(tab)
+    :swinging | :lifts_first => _ = take_hold(tab, device: :finger)
     :resting_on_the_dock => tab.finger_down(css(".coach"), 5.0, 5.0)
     :nothing | :lands_second => {}
   }
 
   tab.finger_down(button, 19.0, 19.0, finger: 2)
-  if company == :lands_second { hold(tab) }
+  if company == :lands_second { _ = take_hold(tab, device: :finger) }
   tab.finger_move(button, 23.0, 16.0, finger: 2)
   if company == :lifts_first { tab.finger_up() }
   tab.finger_up(finger: 2)
@@ -134,7 +111,7 @@ test "a finger that slides away or is cut short presses nothing, alone or not" {
   (is_alone, ending) = (each(true, false), each("lifts away", "comes back", "is cut short"))
   tab = open_touch_screen()
   tab.click("Tap here for sound")
-  if not is_alone { hold(tab) }
+  if not is_alone { _ = take_hold(tab, device: :finger) }
   tab.finger_down(mute, 19.0, 19.0, finger: 2)
   if ending == "is cut short" {
     tab.cancel_touch()
@@ -165,7 +142,7 @@ test "a mouse that's released off a button doesn't press it, and the keyboard do
 // One finger is on the button while another touches the picture and lifts.
 fn tap_while_brushing(tab: BrowserTab, button: Str) {
   tab.finger_down(button, 19.0, 19.0, finger: 2)
-  hold(tab)
+  _ = take_hold(tab, device: :finger)
   tab.finger_up()
   tab.finger_up(finger: 2)
 }
