@@ -1,6 +1,6 @@
 // Playing with two fingers: one swings, and the other presses the buttons.
 import test_tabs { BrowserTab, css, role, wait }
-import ./gestures { aim_for, choose, field, is_green, kept, open_touch_screen, stack, text_of }
+import ./gestures { aim_for, choose, is_green, kept, open_touch_screen, stack, text_of }
 import ./instrument { instruments }
 import ./pointer { take_from_keys, take_hold }
 
@@ -11,9 +11,36 @@ const mute = role(:button, "Mute")
 fn is_held(tab: BrowserTab) -> Bool { tab.count(css("#field.holding")) == 1 }
 fn is_muted(tab: BrowserTab) -> Bool { tab.attribute(mute, "aria-pressed") == "true" }
 
-fn tap_with_second(tab: BrowserTab, button: Str) {
-  tab.finger_down(button, 19.0, 19.0, finger: 2)
-  tab.finger_up(finger: 2)
+// What else comes down around a tap.
+type Other = finger_on_picture | finger_on_dock | mouse_on_picture
+
+// Taps a button with a second finger. `order` has the moves: the tapping finger lands at T and
+// lifts at t, and the other lands at O and lifts at o. At ~ the tapping finger slides a few pixels,
+// as a real one does.
+fn tap(tab: BrowserTab, button: Str, order: Str = "Tt", other: Other = :finger_on_picture) {
+  var should_be_held = is_held(tab)
+  for move in order.chars {
+    match move {
+      'T' => tab.finger_down(button, 19.0, 12.0, finger: 2)
+      '~' => tab.finger_move(button, 23.0, 9.0, finger: 2)
+      't' => tab.finger_up(finger: 2)
+      'O' => land(tab, other)
+      'o' => if other == :mouse_on_picture { tab.pointer_up() } else { tab.finger_up() }
+      else => panic("{move} isn't a move")
+    }
+
+    // A tap never takes hold of the swing, or lets go of it.
+    if move is 'O' | 'o' { should_be_held = move == 'O' and other != :finger_on_dock }
+    if move == 't' { expect is_held(tab) == should_be_held }
+  }
+}
+
+fn land(tab: BrowserTab, other: Other) {
+  match other {
+    :finger_on_picture => _ = take_hold(tab, device: :finger)
+    :finger_on_dock => tab.finger_down(css(".coach"), 5.0, 5.0)
+    :mouse_on_picture => _ = take_hold(tab)
+  }
 }
 
 test "a second finger changes the instrument, and the first goes on to swing it" {
@@ -25,7 +52,7 @@ test "a second finger changes the instrument, and the first goes on to swing it"
   wait(9s)
   var finger = take_from_keys(tab, device: :finger)
   expect is_green(tab)
-  tap_with_second(tab, "Long tube")
+  tap(tab, "Long tube")
   expect text_of(tab, ".rack [aria-pressed=true]") == "Long"
   expect text_of(tab, ".readout") == "Airspeed 0.0 m/s Silent" and kept(tab).is_empty()
   expect finger.circle_until(1.0, 10s, () => text_of(tab, ".ladder [aria-current=true]") == "F3")
@@ -38,11 +65,11 @@ test "a second finger mutes and unmutes while the swing goes on, and so does a l
   aim_for(tab, 2)
   wait(4s)
   var finger = take_from_keys(tab, device: :finger)
-  tap_with_second(tab, mute)
+  tap(tab, mute)
   expect is_muted(tab) and is_held(tab)
   finger.circle(1.0, 1s)
   expect text_of(tab, "#sound") == "Harmonic 2 · 264 Hz"
-  tap_with_second(tab, mute)
+  tap(tab, mute)
   expect not is_muted(tab) and is_held(tab)
   finger.lift()
   tab.tap(mute)
@@ -56,53 +83,35 @@ test "a finger plays a tune, and a second one leaves it while the swing goes on"
   tab.tap("First steps")
   var finger = take_hold(tab, device: :finger)
   expect finger.circle_until(1.0, 10s, () => text_of(tab, ".steps .done") == "C4")
-  tap_with_second(tab, "Leave tune")
+  tap(tab, "Leave tune")
   expect text_of(tab, "#goal") == "Try for Open fifth"
   expect is_held(tab) and text_of(tab, "#sound") == "Harmonic 2 · 264 Hz"
 }
 
-// What else is down while a finger taps a button.
-type Company = nothing | mouse | swinging | lifts_first | lands_second | resting_on_the_dock
-
-// The finger slips by a few pixels, as a real one does.
-fn tap_in(company: Company, tab: BrowserTab, button: Str) {
-  match company {
-    :mouse => _ = take_hold(tab)
-    :swinging | :lifts_first => _ = take_hold(tab, device: :finger)
-    :resting_on_the_dock => tab.finger_down(css(".coach"), 5.0, 5.0)
-    :nothing | :lands_second => {}
-  }
-
-  tab.finger_down(button, 19.0, 19.0, finger: 2)
-  if company == :lands_second { _ = take_hold(tab, device: :finger) }
-  tab.finger_move(button, 23.0, 16.0, finger: 2)
-  if company == :lifts_first { tab.finger_up() }
-  tab.finger_up(finger: 2)
-  expect is_held(tab) == (company is :mouse | :swinging | :lands_second)
-  match company {
-    :mouse => tab.pointer_up()
-    :swinging | :lands_second | :resting_on_the_dock => tab.finger_up()
-    :nothing | :lifts_first => {}
-  }
-}
-
 test "a tap on any button acts exactly once, whatever else is down" {
   set_time_limit(300s)
-  company = each(Company.all)
+  (order, other) = each(
+    ("T~t", Other.finger_on_picture),
+    ("OT~to", Other.finger_on_picture),
+    ("OT~ot", Other.finger_on_picture),
+    ("TO~to", Other.finger_on_picture),
+    ("OT~to", Other.finger_on_dock),
+    ("OT~to", Other.mouse_on_picture),
+  )
   tab = open_touch_screen()
   stack(tab, "Short tube", 2)
   for instrument in instruments {
-    tap_in(company, tab, instrument.title())
+    tap(tab, instrument.title(), order: order, other: other)
     expect tab.attribute(instrument.title(), "aria-pressed") == "true"
   }
 
   for should_be_muted in [true, false] {
-    tap_in(company, tab, mute)
+    tap(tab, mute, order: order, other: other)
     expect is_muted(tab) == should_be_muted
   }
 
   expect kept(tab) == ["C4"]
-  tap_in(company, tab, "Stop all")
+  tap(tab, "Stop all", order: order, other: other)
   expect kept(tab).is_empty()
 }
 
@@ -124,7 +133,7 @@ test "a finger that slides away or is cut short presses nothing, alone or not" {
   expect not is_muted(tab)
 
   // It leaves nothing behind that would spoil the next press.
-  tap_with_second(tab, mute)
+  tap(tab, mute)
   expect is_muted(tab)
 }
 
@@ -139,49 +148,30 @@ test "a mouse that's released off a button doesn't press it, and the keyboard do
   expect is_muted(tab)
 }
 
-// One finger is on the button while another touches the picture and lifts.
-fn tap_while_brushing(tab: BrowserTab, button: Str) {
-  tab.finger_down(button, 19.0, 19.0, finger: 2)
-  _ = take_hold(tab, device: :finger)
-  tab.finger_up()
-  tab.finger_up(finger: 2)
-}
-
 test "a tap acts though another finger comes and goes during it" {
   set_time_limit(120s)
   tab = open_touch_screen()
   stack(tab, "Short tube", 2)
   for should_be_muted in [true, false] {
-    tap_while_brushing(tab, mute)
+    tap(tab, mute, order: "TOot")
     expect is_muted(tab) == should_be_muted
   }
 
-  tap_while_brushing(tab, "Bull")
+  tap(tab, "Bull", order: "TOot")
   expect text_of(tab, ".rack [aria-pressed=true]") == "Bull" and kept(tab) == ["C4"]
-  tap_while_brushing(tab, "Stop all")
+  tap(tab, "Stop all", order: "TOot")
   expect kept(tab).is_empty()
 }
 
-// Every order in which the tapping finger, T, and another, O, can land and lift. A capital lands.
+// Every order in which two fingers can land and lift.
 const orders = ["TtOo", "TOto", "TOot", "OTto", "OTot", "OoTt"]
-
-fn tap_in_order(tab: BrowserTab, order: Str, button: Str, other: Str) {
-  for move in order.chars {
-    match move {
-      'T' => tab.finger_down(button, 19.0, 12.0, finger: 2)
-      't' => tab.finger_up(finger: 2)
-      'O' => tab.finger_down(other, 5.0, 5.0)
-      else => tab.finger_up()
-    }
-  }
-}
 
 test "a tap acts exactly once, in every order of two fingers, wherever the other lands" {
   set_time_limit(300s)
-  other = each(field, css(".coach"))
+  other = each(Other.finger_on_picture, Other.finger_on_dock)
   tab = open_touch_screen()
   for i, order in orders {
-    tap_in_order(tab, order, mute, other)
+    tap(tab, mute, order: order, other: other)
     expect is_muted(tab) == (i % 2 == 0)
   }
 }
@@ -192,7 +182,7 @@ test "a tap on an instrument, Stop all or Leave tune acts in every order of two 
   tab = open_touch_screen()
   stack(tab, "Short tube", 2)
   choose(tab, :taps)
-  for button in ["Hornet", "Stop all", "Leave tune"] { tap_in_order(tab, order, button, field) }
+  for button in ["Hornet", "Stop all", "Leave tune"] { tap(tab, button, order: order) }
   expect text_of(tab, ".rack [aria-pressed=true]") == "Hornet"
   expect kept(tab).is_empty() and text_of(tab, "#goal") == "Try for Open fifth"
 }
@@ -214,7 +204,7 @@ test "the help and the books open to a tap, unless another finger stays down" {
   (order, opens) = each(("TOot", true), ("OTot", true), ("TOto", false), ("OTto", false))
   tab = open_touch_screen()
   for button in ["How to play", "Chord book", "Tune book"] {
-    tap_in_order(tab, order, button, field)
+    tap(tab, button, order: order)
     expect (tab.count(css("dialog")) == 1) == opens
     if opens { tab.click("Close") }
   }
