@@ -1,7 +1,7 @@
 import ./air { ticks_per_second }
 import ./instrument { instruments }
 import ./notes { Note }
-import ./stirring { change_of_pace, circles }
+import ./stirring { change_of_pace, circles, harmonic_of }
 import ./tube { Tube }
 
 pub fn stir(edit band: Band, pace: F64, seconds: Int) {
@@ -66,10 +66,6 @@ fn modeled_harmonic(tube: Tube, before: Int, airspeed: Int) -> Int {
   while harmonic < 8 and airspeed >= (harmonic + 1) * tube.step { harmonic += 1 }
   while harmonic * tube.step - airspeed > 100 { harmonic -= 1 }
   harmonic
-}
-
-fn harmonic_of(whirl: Whirl) -> Int {
-  if whirl.sound() is some(:note(note)) { note.harmonic } else { 0 }
 }
 
 test "her tube follows the model of holding on, however her pace changes" (paces: [i8; 8]) {

@@ -4,25 +4,16 @@ import ./control { Grasp }
 import ./hand { overhead, reach }
 import ./instrument { instruments }
 import ./slat { Cord, Slat }
-import ./stirring { circles }
+import ./stirring { circles, harmonic_of }
 import ./tube { Tube }
 import ./vector { heading }
 
-// No tube sings its fundamental, so 1 is free to stand for a growl.
-fn harmonic(player: Player) -> Int {
-  match player.whirl.sound() {
-    some(:note(note)) => note.harmonic
-    some(:growl(_)) => 1
-    none => 0
-  }
-}
-
 // The harmonics that sound along this path, each once for as long as it lasts, with 0 for silence.
 fn sung(edit player: Player, path: [Vector?]) -> List<Int> {
-  var heard: List<Int> = [harmonic(player)]
+  var heard: List<Int> = [harmonic_of(player.whirl)]
   for place in path {
     player.tick(place)
-    if heard.last() != harmonic(player) { heard.push(harmonic(player)) }
+    if heard.last() != harmonic_of(player.whirl) { heard.push(harmonic_of(player.whirl)) }
   }
 
   heard
@@ -78,7 +69,7 @@ test "every note can be held with a pointer, at any frame rate from 15 up" {
 
     var player = Player(:tube(tube))
     _ = sung(edit player, grasped(places, ticks_per_frame))
-    expect harmonic(player) == harmonic_wanted and player.streak.is_steady()
+    expect harmonic_of(player.whirl) == harmonic_wanted and player.streak.is_steady()
   }
 }
 
@@ -107,7 +98,7 @@ test "even circles don't flicker at any edge between two notes, at 15 frames a s
 fn expect_a_slow_start(edit player: Player, place_at: fn(Int, Whirl) -> Vector) {
   for tick in 0..ticks_per_second {
     player.tick(place_at(tick, player.whirl))
-    expect harmonic(player) <= if tick < ticks_per_second / 2 { 0 } else { 2 }
+    expect harmonic_of(player.whirl) <= if tick < ticks_per_second / 2 { 0 } else { 2 }
     expect F64(player.whirl.airspeed) < tau * player.whirl.length()
   }
 }
@@ -149,7 +140,7 @@ test "a long tube that she picks up in mid circle comes to sing, wherever in a t
     _ = sung(edit player, path[..change])
     player.pick_up(:tube(:long))
     _ = sung(edit player, path[change..change + 10 * ticks_per_second])
-    expect harmonic(player) == 2
+    expect harmonic_of(player.whirl) == 2
   }
 }
 
@@ -226,7 +217,7 @@ test "slow circles make no sound, and a turn a second makes the lowest" {
   var player = Player(instrument)
   expect sung(edit player, held(circles(way * slow, 10, radius: radius))) == [0]
   _ = sung(edit player, held(circles(way, 10, radius: radius)))
-  expect harmonic(player) == if instrument is :slat(_) { 1 } else { 2 }
+  expect harmonic_of(player.whirl) == if instrument is :slat(_) { 1 } else { 2 }
 }
 
 test "an instrument that she picks up as she lets go just hangs there" {

@@ -4,6 +4,7 @@ import ./air { ticks_per_second }
 import ./control { Grasp }
 import ./hand { overhead }
 import ./player { Player }
+import ./stirring { harmonic_of }
 import ./tube { Tube }
 import ./vector { Vector }
 
@@ -28,7 +29,7 @@ fn settle(tube: Tube, pace: F64, setting: Setting, seconds: Int = 60) -> Settled
       player.tick(grasp.target, is_pointer_slow: grasp.is_slow)
       ticks += 1
       if ticks < 20 * ticks_per_second { continue }
-      harmonic = if player.whirl.sound() is some(:note(note)) { note.harmonic } else { 0 }
+      harmonic = harmonic_of(player.whirl)
       if settled.harmonics.last() != harmonic { settled.harmonics.push(harmonic) }
       if not player.streak.is_steady() { settled.is_always_steady = false }
     }

@@ -1,9 +1,21 @@
-// Helpers that move a pointer as a person would.
+// Helpers for tests of the swing that have no page. They move a pointer as a person would, and
+// read what sounds.
 import math { tau }
 import random
 import ./air { tick_seconds, ticks_per_second }
 import ./hand { overhead }
 import ./vector { Vector, heading }
+import ./whirl { Whirl }
+
+// The harmonic that's sounding, with 0 for silence. No tube sings its fundamental, so 1 is free to
+// stand for a growl.
+pub fn harmonic_of(whirl: Whirl) -> Int {
+  match whirl.sound() {
+    some(:note(note)) => note.harmonic
+    some(:growl(_)) => 1
+    none => 0
+  }
+}
 
 // The pointer's place at each tick, as it goes around at this many turns a second. It reports 60
 // times a second, as a mouse does, and its pace wanders by up to `wobble` of itself.
