@@ -87,7 +87,7 @@ await step(async ({ call, until, resize, give }) => {
   });
   await give("3", 7);
   for (const harmonic of [2, 3, 5]) await give("3", harmonic);
-  await until(() => texts(".toast").join().includes("Barbershop seventh"));
+  await until("the chord has its toast", `texts(".toast").join().includes("Barbershop seventh")`);
   assert.deepEqual(await call(() => texts("#chord, .notice")), ["Barbershop seventh", "Tap here for sound"]);
 
   // The chord book's button is widest when it's full, but then there would be no goal or toast.

@@ -10,12 +10,11 @@ function middleOf(selector) {
   return { x: x + width / 2, y: y + height / 2 };
 }
 
-await listen(async ({ send, evaluate, until }) => {
+await listen(async ({ send, evaluate, until, touch }) => {
   const screen = { width: 800, height: 600, deviceScaleFactor: 1, mobile: true };
   await send("Emulation.setDeviceMetricsOverride", screen);
   await send("Emulation.setTouchEmulationEnabled", { enabled: true });
   await until("it's a touch screen", `matchMedia("(pointer: coarse)").matches`);
-  const touch = (type, ...touchPoints) => send("Input.dispatchTouchEvent", { type, touchPoints });
   const find = (selector) => evaluate(`(${middleOf})(${JSON.stringify(selector)})`);
 
   async function swingAndTap(start, button) {

@@ -1,6 +1,5 @@
 // Plays the built page by its keys, in real time, and listens to what it sends to the speakers.
-import { setTimeout as sleep } from "node:timers/promises";
-import { withPage } from "./chromium.mjs";
+import { play } from "./playing.mjs";
 
 // This runs in the page. It gives `analysers`, which hear each ear's channel and both together.
 function tapSpeakers() {
@@ -48,39 +47,10 @@ function tapSpeakers() {
 
 // Opens the page, and gives `steps` the ways to play it and hear it.
 export async function listen(steps) {
-  await withPage(process.env.SITE, tapSpeakers, async ({ send, evaluate }) => {
-    // A busy machine slows the page down, so each check waits for what it expects.
-    async function until(what, measure, isRight = Boolean) {
-      const deadline = Date.now() + 60_000;
-      for (;;) {
-        const measured = await evaluate(measure);
-        const shown = JSON.stringify(measured);
-        if (measured != null && isRight(measured)) return console.log(`ok: ${what}: ${shown}`);
-        if (Date.now() > deadline) throw new Error(`not true: ${what}. It measured ${shown}.`);
-        await sleep(100);
-      }
-    }
-
-    async function press(key) {
-      const windowsVirtualKeyCode = key === "ArrowUp" ? 38 : key.toUpperCase().charCodeAt(0);
-      for (const type of ["keyDown", "keyUp"]) {
-        await send("Input.dispatchKeyEvent", { type, key, windowsVirtualKeyCode });
-      }
-    }
-
-    // Picks up the instrument that has this key, and sets the keys stirring toward a harmonic.
-    async function swing(key, harmonic) {
-      await press(key);
-      for (let level = 2; level <= harmonic; level++) await press("ArrowUp");
-    }
-
-    await until("the page is drawn", `!!document.querySelector("#field")`);
+  await play({ setup: tapSpeakers, pauseMs: 100, report: console.log }, async (page) => {
+    const { until } = page;
     await steps({
-      send,
-      evaluate,
-      until,
-      press,
-      swing,
+      ...page,
       steady: () => until("the swing is steady", `!!document.querySelector(".coach.ready")`),
       hear: (what, hertz) => until(what, "hertz()", (heard) => Math.abs(heard - hertz) < 6),
       silence: (what) => until(what, "hertz()", (heard) => heard === 0),

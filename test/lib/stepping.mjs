@@ -1,7 +1,6 @@
 // Plays the built page with its frames stepped by hand. That's far quicker than a page test's
 // pointer, so it suits a long swing, or a look at every frame or every size of window.
-import { setTimeout as sleep } from "node:timers/promises";
-import { withPage } from "./chromium.mjs";
+import { play } from "./playing.mjs";
 
 // This runs in the page, before its own script.
 function takeOverFrames() {
@@ -41,7 +40,9 @@ function takeOverFrames() {
 
 // Opens the page on a touch screen, and gives `steps` the ways to play it.
 export async function step(steps) {
-  await withPage(process.env.SITE, takeOverFrames, async ({ send }) => {
+  await play({ setup: takeOverFrames, pauseMs: 5 }, async (page) => {
+    const { send, until, press, swing } = page;
+
     // Calls a function in the page.
     async function call(code, ...inputs) {
       const expression = `(${code})(...${JSON.stringify(inputs)})`;
@@ -51,43 +52,21 @@ export async function step(steps) {
       return result.value;
     }
 
-    async function until(isTrue, ...inputs) {
-      const deadline = Date.now() + 60_000;
-      while (!(await call(isTrue, ...inputs))) {
-        if (Date.now() > deadline) throw new Error(`not true: ${isTrue}`);
-        await sleep(5);
-      }
-    }
-
     async function resize(width, height) {
       const screen = { width, height, deviceScaleFactor: 1, mobile: false };
       await send("Emulation.setDeviceMetricsOverride", screen);
-      await until((width, height) => innerWidth === width && innerHeight === height, width, height);
+      await until("the window is resized", `innerWidth === ${width} && innerHeight === ${height}`);
       await call(() => dispatchEvent(new Event("resize")));
     }
 
-    async function press(key) {
-      for (const type of ["keyDown", "keyUp"]) await send("Input.dispatchKeyEvent", { type, key });
-    }
-
-    // Picks up the instrument that has this key, and has the keys swing it until it's steady.
-    async function swing(key, harmonic) {
-      await press(key);
-      for (let level = 2; level <= harmonic; level++) await press("ArrowUp");
+    // Has the keys swing an instrument until it's steady, and hands it over.
+    async function give(key, harmonic) {
+      await swing(key, harmonic);
       await call(() => run(9));
+      await press("h");
     }
 
     await send("Emulation.setTouchEmulationEnabled", { enabled: true });
-    await until(() => !!document.querySelector("#field"));
-    await steps({
-      send,
-      call,
-      until,
-      resize,
-      press,
-      swing,
-      give: (key, harmonic) => swing(key, harmonic).then(() => press("h")),
-      touch: (type, ...touchPoints) => send("Input.dispatchTouchEvent", { type, touchPoints }),
-    });
+    await steps({ ...page, call, resize, give });
   });
 }
