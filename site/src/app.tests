@@ -1,7 +1,7 @@
 import math { tau }
 import test_tabs { BrowserTab, becomes_true, css, open_blank_tab, role, wait }
 import ./control { Control, Stirrer }
-import ./gestures { aim_for, field, numbers_in, open_page, rung, text_of }
+import ./gestures { aim_for, airspeed, coach, field, numbers_in, open_page, rung, text_of }
 import ./player { Player }
 import ./pointer { take_hold }
 import ./vector { Vector }
@@ -79,6 +79,43 @@ test "the arrows repeat while they're held" {
     tab.key_up(key)
     wait(6s)
     expect rung(tab) == note
+  }
+}
+
+test "the arrows go no lower than rest, and no higher than the top note" {
+  set_time_limit(120s)
+  tab = open_page()
+  tab.press("down")
+  wait(3s)
+  expect text_of(tab, "#airspeed") == "Airspeed 0.0 m/s"
+  for _ in 0..10 { tab.press("up") }
+  wait(9s)
+  expect rung(tab) == "C6"
+  tab.press("down")
+  wait(4s)
+  expect rung(tab) == "B♭5"
+}
+
+test "the arrows do nothing while the pointer is swinging" {
+  set_time_limit(600s)
+  tab = open_page()
+  var pointer = take_hold(tab)
+  pointer.circle(1.41, 8s)
+  expect rung(tab) == "G4"
+  for key in ["up", "up", "down"] { tab.press(key) }
+  pointer.circle(1.41, 5s, unbroken: "G4")
+  expect coach(tab) == "Steady! Let go and Ines will take it."
+}
+
+test "the keys swing both slats at the same airspeed" {
+  set_time_limit(120s)
+  tab = open_page()
+  tab.click(each("Bull", "Hornet"))
+  for _ in 0..3 { tab.press("up") }
+  wait(15s)
+  for _ in 0..50 {
+    wait(100ms)
+    expect 15.4 <= airspeed(tab) <= 16.3
   }
 }
 

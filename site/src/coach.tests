@@ -1,5 +1,7 @@
+import test_tabs { wait }
 import ./band { stack, stir }
 import ./control { Stirrer }
+import ./gestures { coach, open_page }
 import ./notes { Pitch }
 
 const keys = Control.keys(Stirrer {})
@@ -33,4 +35,18 @@ test "a full band matters only to a step that gives" {
   stir(edit band, 1.4, 9)
   expect advice(band, keys, none, :hold(g4)) == "Hold G4."
   expect advice(band, keys, none, :give(:note(g4))) == "Tap a friend to free a hand."
+}
+
+test "a first swing is coached toward a sound, and then toward three steady turns" with test_tabs {
+  (instrument, once_sounding) = each(
+    ("Short tube", "Faster is higher. Hold one note for three steady turns."),
+    ("Bull", "Hear the cord wind up. Keep the pace for three steady turns."),
+  )
+  tab = open_page()
+  tab.click(instrument)
+  tab.press("up")
+  wait(500ms)
+  expect coach(tab) == "Keep circling. It takes some speed to make a sound."
+  wait(2500ms)
+  expect coach(tab) == once_sounding
 }

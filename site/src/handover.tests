@@ -1,6 +1,6 @@
 import test_tabs { BrowserTab, becomes_true, css, wait }
 import ./gestures {
-  aim_for, airspeed, coach, field, is_green, kept, numbers_in, open_page, stack, text_of,
+  aim_for, airspeed, coach, field, is_green, kept, numbers_in, open_page, rung, stack, text_of,
 }
 import ./pointer { take_from_keys, take_hold }
 
@@ -56,6 +56,20 @@ test "a fifth swing is refused until a friend is stopped, and then it's hers" {
   expect kept(tab).is_empty() and not tab.is_visible("Stop all")
   wait(6s)
   expect tab.count(css(".part")) == 0
+}
+
+test "a full band leaves her swing hers to keep, until X stops them all" {
+  set_time_limit(120s)
+  tab = open_page()
+  for harmonic in 2..=5 { stack(tab, "Short tube", harmonic) }
+  wait(4s)
+  expect coach(tab) == "Everyone is swinging. Play over them, or tap a friend to stop one."
+  tab.press("up")
+  wait(9s)
+  expect coach(tab) == "Everyone is swinging, so this one is yours to keep." and not is_green(tab)
+  tab.press("x")
+  expect kept(tab).is_empty() and rung(tab) == "C4" and is_green(tab)
+  expect coach(tab) == "Steady! Press H and Ines will take it."
 }
 
 test "letting go hands over only a steady swing" {
@@ -197,6 +211,17 @@ test "the sky has a ribbon to each side for each friend, at her note's height" {
   (left, right) =
     (numbers_in(tab, ".ribbons.left path", "d"), numbers_in(tab, ".ribbons.right path", "d"))
   expect left[1].is_near(-206.0, 1.0) and left[20] == -64.0 and right[20] == 64.0
+}
+
+test "reduced motion leaves out the ribbons, and the friend keeps her note" {
+  set_time_limit(120s)
+  tab = open_page()
+  stack(tab, "Short tube", 2)
+  wait(4s)
+  ribbons = css(".ribbons path")
+  expect tab.bounding_boxes(ribbons).size == 2 and tab.is_visible(ribbons)
+  tab.set_reduced_motion(true)
+  expect not tab.is_visible(ribbons) and text_of(tab, "#ines .stop") == "C4"
 }
 
 test "a swing flies from her hand to the hand of the friend who takes it" {

@@ -99,6 +99,21 @@ test "a small window has room for a full band, the longest goal, a chord and its
   expect_room_for_everything(tab)
 }
 
+test "an upright or square window has the tall picture, if it's at least 420 high" {
+  (tall, wide) = ("-230 -560 460 690", "-480 -410 960 540")
+  tab = open_page()
+  for (width, height, view_box) in [
+    (420, 420, tall),
+    (421, 420, wide),
+    (390, 420, tall),
+    (390, 419, wide),
+  ] {
+    tab.resize(width, height)
+    wait(100ms)
+    expect tab.attribute(field, "viewBox") == view_box
+  }
+}
+
 test "the picture keeps its size in a small window, whatever the coach says" {
   tab = open_page()
   tab.resize(320, 256)
