@@ -1,4 +1,5 @@
 import ./control { Control, Stirrer }
+import ./hand { smoothly_to }
 import ./instrument { Instrument }
 import ./notes { notes_of }
 import ./player { Player }
@@ -115,7 +116,7 @@ test "a slat that reverses while it only flutters isn't wound" {
   var attempt = Attempt(:storm), player = Player(:slat(:bull)), reversals = 0
   for place in circles(0.3, 60) {
     before = player.whirl
-    player.tick(place)
+    player.tick(smoothly_to(place))
     attempt.tick(before, player.whirl)
     expect player.whirl.sound() is none
     if player.whirl.cord?.way != before.cord?.way { reversals += 1 }

@@ -1,4 +1,5 @@
 // The player and her friends, and the rule for handing a swing from her to one of them.
+import ./hand { Target }
 import ./instrument { Instrument, Sound }
 import ./player { Player }
 import ./streak { is_in_range }
@@ -122,7 +123,7 @@ pub fn Band.pick_up(edit self, instrument: Instrument) {
   @player.pick_up(instrument)
 }
 
-pub fn Band.tick(edit self, target: Vector?, is_pointer_slow: Bool = false) {
+pub fn Band.tick(edit self, target: Target?) {
   // Time alone never makes a friend start, stop or change her note.
   claim every friend: Friend { @kept_by(friend) == old @kept_by(friend) }
 
@@ -140,7 +141,7 @@ pub fn Band.tick(edit self, target: Vector?, is_pointer_slow: Bool = false) {
     }
   }
 
-  @player.tick(target, is_pointer_slow: is_pointer_slow)
+  @player.tick(target)
   for edit part in @parts { tick_part(edit part) }
 }
 

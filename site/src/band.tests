@@ -1,11 +1,12 @@
 import ./air { ticks_per_second }
+import ./hand { smoothly_to }
 import ./instrument { instruments }
 import ./notes { Note }
 import ./stirring { change_of_pace, circles, harmonic_of }
 import ./tube { Tube }
 
 pub fn stir(edit band: Band, pace: F64, seconds: Int) {
-  for place in circles(pace, seconds) { band.tick(place) }
+  for place in circles(pace, seconds) { band.tick(smoothly_to(place)) }
 }
 
 pub fn rest(edit band: Band, seconds: Int) {
@@ -24,7 +25,7 @@ fn short(harmonic: u8) -> Sound { :note(Note { tube: :short, harmonic }) }
 test "a handover is refused until three steady turns have been made" {
   var band = Band(:tube(:short)), refusals = List<Refusal>()
   for place in circles(1.0, 9) {
-    band.tick(place)
+    band.tick(smoothly_to(place))
     _ = band.hand_over() catch refusal {
       if refusals.last() != refusal { refusals.push(refusal) }
       continue
@@ -72,7 +73,7 @@ test "her tube follows the model of holding on, however her pace changes" (paces
   for tube in Tube.all {
     var band = Band(:tube(tube)), modeled = 0
     for place in paces.flat_map(pace => circles(1.0 + F64(pace).abs() / 50.0, 3)) {
-      band.tick(place)
+      band.tick(smoothly_to(place))
       modeled = modeled_harmonic(tube, modeled, band.player.whirl.airspeed)
       expect harmonic_of(band.player.whirl) == modeled
     }
@@ -112,7 +113,7 @@ fn lurch(instrument: Instrument, late: Int, pace: F64, is_over: fn(Int) -> Bool)
   for tick, place in change_of_pace(change, pace) {
     if tick == change { expect band.can_hand_over() }
     if tick >= change and is_over(band.player.whirl.airspeed) { break }
-    band.tick(place)
+    band.tick(smoothly_to(place))
   }
 
   band
@@ -144,7 +145,10 @@ test "a pause of a quarter of a second before she lets go isn't a lurch" {
   for late in 0..ticks_per_second by 4 {
     pause = 10 * ticks_per_second + late
     var band = Band(instrument)
-    for place in change_of_pace(pause, 0.0)[..pause + ticks_per_second / 4] { band.tick(place) }
+    for place in change_of_pace(pause, 0.0)[..pause + ticks_per_second / 4] {
+      band.tick(smoothly_to(place))
+    }
+
     expect band.hand_over() == :ines
   }
 }

@@ -1,6 +1,6 @@
 // What's telling the player's hand where to go.
 import ./air { tick_seconds }
-import ./hand { overhead, within_reach }
+import ./hand { Target, overhead, smoothly_to, within_reach }
 import ./instrument { Instrument }
 import ./tube { Harmonic, highest_harmonic, lowest_harmonic }
 import ./vector { Vector, heading }
@@ -19,22 +19,21 @@ const slow_pointer_ticks = 7
 // Where a pointer wants her hand. If it strays beyond her reach it drags `offset` along, so that
 // circles drawn anywhere on the picture swing the instrument. `target` is on its way to `reported`.
 pub type Grasp {
-  pub readonly target: Vector,
-  pub readonly is_slow: Bool = false,
+  pub readonly target: Target,
   reported: Vector,
   offset: Vector,
   ticks_since_move: Int = 0,
 }
 
 pub fn Grasp.new(place: Vector) -> Grasp {
-  target = within_reach(place)
-  Grasp { target, reported: target, offset: target - place }
+  reported = within_reach(place)
+  Grasp { target: smoothly_to(reported), reported, offset: reported - place }
 }
 
 pub fn Grasp.move_to(edit self, place: Vector) {
   reported = within_reach(place + @offset)
   if reported != @reported and @ticks_since_move > 0 {
-    @is_slow = @ticks_since_move >= slow_pointer_ticks
+    @target.motion = if @ticks_since_move >= slow_pointer_ticks { :jerky } else { :smooth }
     @ticks_since_move = 0
   }
 
@@ -48,7 +47,7 @@ pub fn Grasp.tick(edit self, ticks_left: F64) {
   require ticks_left >= 1.0
 
   @ticks_since_move += 1
-  @target += (@reported - @target) * (1.0 / ticks_left)
+  @target.place += (@reported - @target.place) * (1.0 / ticks_left)
 }
 
 // A pointer that's down on the picture. It's at `pixel` in the window, and has gone `travel` pixels
@@ -171,12 +170,10 @@ pub fn Control.tick(edit self, instrument: Instrument, ticks_left: F64) {
   }
 }
 
-pub fn Control.target(self) -> Vector? {
+pub fn Control.target(self) -> Target? {
   match self {
     :resting => none
     :pointer(press) => press.grasp.target
-    :keys(stirrer) => overhead + heading(stirrer.angle) * stir_radius
+    :keys(stirrer) => smoothly_to(overhead + heading(stirrer.angle) * stir_radius)
   }
 }
-
-pub fn Control.is_pointer_slow(self) -> Bool { self is :pointer(press) and press.grasp.is_slow }

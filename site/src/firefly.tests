@@ -1,28 +1,28 @@
 import test_tabs { BrowserTab, css, wait }
 import ./air { ticks_per_second }
 import ./gestures { choose, coach, numbers_in, open_page, text_of }
+import ./hand { Target, smoothly_to }
 import ./instrument { instruments }
 import ./pointer { Pointer, take_hold }
 import ./stirring { circles }
-import ./vector { Vector }
 
 test "circles at the firefly's pace make the sound that it's leading to, either way round" {
   (instrument, way) = (each(instruments), each(1.0, -1.0))
   for sound in instrument.sounds() {
     var player = Player(instrument)
     for tick, place in circles(way * pace_for(sound), 9, radius: 50.0) {
-      player.tick(place)
+      player.tick(smoothly_to(place))
       if tick >= 7 * ticks_per_second { expect player.whirl.sound() == sound }
     }
   }
 }
 
 // How many times the firefly turns back while her hand follows this path.
-fn reversals(edit firefly: Firefly, edit player: Player, path: [Vector?]) -> Int {
+fn reversals(edit firefly: Firefly, edit player: Player, path: [Target?]) -> Int {
   var count = 0
-  for place in path {
+  for target in path {
     was_clockwise = firefly.is_clockwise
-    player.tick(place)
+    player.tick(target)
     firefly.tick(player, none)
     if firefly.is_clockwise != was_clockwise { count += 1 }
   }
@@ -34,7 +34,7 @@ test "it turns once to go her way round, and is clockwise again when the swing h
   (instrument, pace) = (each(instruments), each(1.0, 2.5, -1.0, -2.5))
   for start in 0..ticks_per_second by 20 {
     var firefly = Firefly {}, player = Player(instrument)
-    path = circles(pace, 6, wobble: 0.2)[start..].map(place => some(place))
+    path = circles(pace, 6, wobble: 0.2)[start..].map(place => some(smoothly_to(place)))
     expected = if pace < 0.0 { 1 } else { 0 }
     expect reversals(edit firefly, edit player, path) == expected
     expect reversals(edit firefly, edit player, List.filled(ticks_per_second, none)) == 0

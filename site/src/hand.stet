@@ -22,11 +22,20 @@ const start_seconds = 2.9
 // A hand that moves at this speed has half of its full grip on the swing.
 const half_grip_speed = 60.0
 
+// A pointer whose reports are far apart leads the hand jerkily. Anything else leads it smoothly.
+pub type Motion = smooth | jerky
+
+// Where she wants her hand, and how it's being led there.
+pub data Target { place: Vector, motion: Motion }
+
+pub fn smoothly_to(place: Vector) -> Target { Target { place, motion: :smooth } }
+
 pub type Hand {
   pub readonly position: Vector = resting_place,
   pub readonly velocity: Vector = Vector {},
   // This is the acceleration, with the jolts of a pointer's separate reports smoothed away.
   pub readonly pull: Vector = Vector {},
+  pub readonly motion: Motion = :smooth,
   // This is the running average of speed squared.
   energy: F64 = 0.0,
   // `swirl` is the weighted running average of how fast the velocity turns, and `weight` is the
@@ -40,9 +49,11 @@ pub type Hand {
 pub fn Hand.new() -> Hand { Hand {} }
 
 // With no target, the hand drifts back to its resting place.
-pub fn Hand.tick(edit self, target: Vector?) {
+pub fn Hand.tick(edit self, target: Target?) {
+  wanted = target else smoothly_to(resting_place)
+  @motion = wanted.motion
   spring = if target is none { idle_briskness } else { briskness }
-  gap = within_reach(target else resting_place) - @position
+  gap = within_reach(wanted.place) - @position
   acceleration = gap * (spring * spring) - @velocity * (2.0 * spring)
   turned = @velocity.angle_to(@velocity + acceleration * tick_seconds)
   @velocity += acceleration * tick_seconds

@@ -1,7 +1,7 @@
 import math { tau }
 import ./air { tick_seconds, ticks_per_second }
 import ./band { rest, stack, stir }
-import ./hand { overhead }
+import ./hand { overhead, smoothly_to }
 import ./instrument { instruments }
 import ./stirring { circles }
 import ./vector { heading }
@@ -14,7 +14,7 @@ test "her own note wavers both ways in each turn, and wheels from one ear to the
   var band = Band(:tube(:short)), voices = List<Voice>()
   stir(edit band, 2.0, 6)
   for place in circles(2.0, 1) {
-    band.tick(place)
+    band.tick(smoothly_to(place))
     voices.extend(mix_of(band, :wide).voices.filter_map(voice => voice))
   }
 
@@ -106,7 +106,7 @@ test "every voice is heard as its drawn tip moves, whether it's held, thrown, ke
 
   // She hands over every seven seconds, and then stops everyone.
   for tick in 1..=31 * ticks_per_second {
-    band.tick(overhead + heading(tau * pace * F64(tick) * tick_seconds) * 55.0)
+    band.tick(smoothly_to(overhead + heading(tau * pace * F64(tick) * tick_seconds) * 55.0))
     tips.push(drawn_tips(band, layout))
     mixes.push(mix_of(band, layout))
     if tick % (7 * ticks_per_second) == 0 { expect band.hand_over() succeeds }

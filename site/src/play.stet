@@ -47,7 +47,7 @@ task run {
 fn tick(ticks_left: F64) {
   @control.tick(@instrument, ticks_left)
   before = @band.player.whirl
-  @band.tick(@control.target(), is_pointer_slow: @control.is_pointer_slow())
+  @band.tick(@control.target())
   tune_book.hear_tick(before, @band.player.whirl)
   @firefly.tick(@band.player, @wanted)
   @ticks_since_sample = (@ticks_since_sample + 1) % ticks_per_sample

@@ -1,8 +1,7 @@
 // The player: her hand, what she's swinging, and how steadily.
-import ./hand { Hand }
+import ./hand { Hand, Target }
 import ./instrument { Instrument }
 import ./streak { Streak, is_in_range }
-import ./vector { Vector }
 import ./whirl { Whirl }
 
 pub type Player {
@@ -25,7 +24,7 @@ pub fn Player.pick_up(edit self, instrument: Instrument) {
 }
 
 // `target` is where she wants her hand, if she's swinging.
-pub fn Player.tick(edit self, target: Vector?, is_pointer_slow: Bool = false) {
+pub fn Player.tick(edit self, target: Target?) {
   claim @whirl.follows(old @whirl)
 
   // She's credited with no more of a turn than the instrument has just made.
@@ -35,6 +34,6 @@ pub fn Player.tick(edit self, target: Vector?, is_pointer_slow: Bool = false) {
   claim @streak == (old @streak).after(@whirl.sound(), @whirl.step(), @whirl.airspeed)
 
   @hand.tick(target)
-  @whirl.drive(@hand, is_pointer_slow: is_pointer_slow)
+  @whirl.drive(@hand)
   @streak.tick(@whirl.sound(), @whirl.step(), @whirl.airspeed)
 }

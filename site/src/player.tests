@@ -1,40 +1,25 @@
 import math { tau }
 import ./air { tick_seconds, ticks_per_second }
-import ./control { Grasp }
-import ./hand { overhead, reach }
+import ./hand { overhead, reach, smoothly_to }
 import ./instrument { instruments }
 import ./slat { Cord, Slat }
-import ./stirring { circles, harmonic_of }
+import ./stirring { circles, grasped, harmonic_of }
 import ./tube { Tube }
-import ./vector { heading }
+import ./vector { Vector, heading }
 
 // The harmonics that sound along this path, each once for as long as it lasts, with 0 for silence.
-fn sung(edit player: Player, path: [Vector?]) -> List<Int> {
+fn sung(edit player: Player, path: [Target?]) -> List<Int> {
   var heard: List<Int> = [harmonic_of(player.whirl)]
-  for place in path {
-    player.tick(place)
+  for target in path {
+    player.tick(target)
     if heard.last() != harmonic_of(player.whirl) { heard.push(harmonic_of(player.whirl)) }
   }
 
   heard
 }
 
-fn held(path: [Vector]) -> List<Vector?> { path.map(place => some(place)) }
-fn let_go(seconds: Int) -> List<Vector?> { List.filled(seconds * ticks_per_second, none) }
-
-// Where her hand is wanted at each tick, for a pointer that's at one of these places in each frame.
-fn grasped(places: [Vector], ticks_per_frame: Int) -> List<Vector?> {
-  var grasp = Grasp(places[0]), path = List<Vector?>()
-  for place in places {
-    grasp.move_to(place)
-    for ticks_left in reverse 1..=ticks_per_frame {
-      grasp.tick(F64(ticks_left))
-      path.push(grasp.target)
-    }
-  }
-
-  path
-}
+fn held(path: [Vector]) -> List<Target?> { path.map(place => some(smoothly_to(place))) }
+fn let_go(seconds: Int) -> List<Target?> { List.filled(seconds * ticks_per_second, none) }
 
 test "fast circles climb through every note in turn, and it coasts back down through them" {
   var player = Player(:tube(each(Tube.all)))
@@ -68,7 +53,7 @@ test "every note can be held with a pointer, at any frame rate from 15 up" {
     })
 
     var player = Player(:tube(tube))
-    _ = sung(edit player, grasped(places, ticks_per_frame))
+    _ = sung(edit player, grasped(places[0], places, F64(ticks_per_frame)))
     expect harmonic_of(player.whirl) == harmonic_wanted and player.streak.is_steady()
   }
 }
@@ -85,7 +70,7 @@ test "even circles don't flicker at any edge between two notes, at 15 frames a s
       })
 
       var player = Player(:tube(tube))
-      path = grasped(places, ticks_per_frame)
+      path = grasped(places[0], places, F64(ticks_per_frame))
       _ = sung(edit player, path[..20 * ticks_per_second])
       expect sung(edit player, path[20 * ticks_per_second..]).size == 1
       expect player.streak.is_steady()
@@ -97,7 +82,7 @@ test "even circles don't flicker at any edge between two notes, at 15 frames a s
 // half, and the air may never be as fast as at one turn a second, which gives the lowest note.
 fn expect_a_slow_start(edit player: Player, place_at: fn(Int, Whirl) -> Vector) {
   for tick in 0..ticks_per_second {
-    player.tick(place_at(tick, player.whirl))
+    player.tick(smoothly_to(place_at(tick, player.whirl)))
     expect harmonic_of(player.whirl) <= if tick < ticks_per_second / 2 { 0 } else { 2 }
     expect F64(player.whirl.airspeed) < tau * player.whirl.length()
   }
@@ -176,7 +161,8 @@ test "a flick that curves makes no sound" {
 fn in_picture(x: i8, y: i8) -> Vector { overhead + Vector { x: 4.0 * F64(x), y: 2.5 * F64(y) } }
 
 test "nothing that she does in a third of a second makes a sound" (moves: [(i8, i8); 10]) {
-  path = grasped(moves.map(((x, y)) => in_picture(x, y)), ticks_per_second / 30)
+  places = moves.map(((x, y)) => in_picture(x, y))
+  path = grasped(places[0], places, F64(ticks_per_second / 30))
   for instrument in instruments {
     for rest in [path[path.size - 1], none] {
       var player = Player(instrument)
@@ -201,7 +187,7 @@ test "a pointer that has stopped gives a swing no more than one that has let go"
 
     var coasting = copy holding
     for _ in 0..2 * ticks_per_second {
-      holding.tick(stopped)
+      holding.tick(smoothly_to(stopped))
       coasting.tick(none)
       expect (holding.whirl.airspeed - coasting.whirl.airspeed).abs() <= 5
     }
@@ -254,7 +240,7 @@ test "a slat that's left hanging stays half wound, and goes on the same way when
   expect cord_of(player) == left
   for place in circles(1.0, 20) {
     if cord_of(player).way == :forward { break }
-    player.tick(place)
+    player.tick(smoothly_to(place))
   }
 
   expect cord_of(player).way == :forward and cord_of(player).winding() == -1.0
@@ -265,7 +251,7 @@ test "three counted turns are three whole turns of the instrument as it's drawn"
   way = each(1.0, -1.0)
   for place in circles(way * 1.3, 9) {
     before = player.whirl.angle
-    player.tick(place)
+    player.tick(smoothly_to(place))
     moves.push((way * (player.whirl.angle - before)).floor_mod(tau))
     if player.streak.is_steady() { break }
   }
@@ -278,7 +264,7 @@ test "an even hand is steady within six seconds, and stays so" {
   pace = F64(each(10..30)) / 10.0
   var player = Player(:slat(:bull))
   for tick, place in circles(pace, 12) {
-    player.tick(place)
+    player.tick(smoothly_to(place))
     if tick > 6 * ticks_per_second { expect player.streak.is_steady() }
   }
 }
@@ -288,7 +274,7 @@ test "an even hand never lurches, so it's steady just when the times of its turn
   for tenths in -40..=40 by 2 {
     var player = Player(instrument), timed = Streak()
     for place in circles(F64(tenths) / 10.0, 12, radius: radius) {
-      player.tick(place)
+      player.tick(smoothly_to(place))
       timed.tick(player.whirl.sound(), player.whirl.step(), 1000)
       expect player.streak.is_steady() == timed.is_steady()
     }
@@ -306,7 +292,7 @@ test "however her pace changes, a steady swing is within 12% of its last three t
         + changes.map(((pace, time)) => (F64(pace) / 32.0, 2 * Int(time))) {
       for _ in 0..ticks {
         angle += tau * pace * tick_seconds
-        player.tick(overhead + heading(angle) * 50.0)
+        player.tick(smoothly_to(overhead + heading(angle) * 50.0))
         airspeeds.push(player.whirl.airspeed)
         if not player.streak.is_steady() { continue }
         end = airspeeds.size - player.streak.under_way.ticks
@@ -321,7 +307,7 @@ test "however her pace changes, a steady swing is within 12% of its last three t
 test "an uneven hand can still make three steady turns" {
   var player = Player(:tube(:short)), steady_ticks = 0
   for place in circles(1.4, 10, wobble: 0.12) {
-    player.tick(place)
+    player.tick(smoothly_to(place))
     if player.streak.is_steady() { steady_ticks += 1 }
   }
 
@@ -338,7 +324,7 @@ test "no pointer can pull her hand far out of reach" (jumps: List<(i16, i16, u8)
   var player = Player(:slat(:hornet))
   for (x, y, ticks) in jumps {
     for _ in 0..Int(ticks) {
-      player.tick(Vector { x: F64(x), y: F64(y) })
+      player.tick(smoothly_to(Vector { x: F64(x), y: F64(y) }))
       expect (player.hand.position - overhead).length() < reach + 1.0
       expect player.whirl.angle.is_finite()
     }

@@ -1,10 +1,9 @@
 // Even loops as wide as the ring settle on one note.
 import math { tau }
 import ./air { ticks_per_second }
-import ./control { Grasp }
 import ./hand { overhead }
 import ./player { Player }
-import ./stirring { harmonic_of }
+import ./stirring { grasped, harmonic_of }
 import ./tube { Tube }
 import ./vector { Vector }
 
@@ -17,22 +16,20 @@ data Settled { harmonics: List<Int> = [], is_always_steady: Bool = true }
 // Draws clockwise loops from the ring's right, and listens from the twentieth second on. Each frame
 // sees the pointer's latest report.
 fn settle(tube: Tube, pace: F64, setting: Setting, seconds: Int = 60) -> Settled {
-  var player = Player(:tube(tube)), grasp = Grasp(overhead + Vector { x: 50.0 })
-  var settled = Settled {}, ticks = 0, frame = 0.0
-  while ticks < seconds * ticks_per_second {
-    frame += 1.0
-    angle = tau * pace * (frame * setting.reports / setting.frames + 1e-9).floor() / setting.reports
-    grasp.move_to(overhead + Vector { x: angle.cos(), y: setting.height * angle.sin() } * 50.0)
-    ticks_by_now = frame * F64(ticks_per_second) / setting.frames
-    while F64(ticks + 1) <= ticks_by_now {
-      grasp.tick(ticks_by_now - F64(ticks))
-      player.tick(grasp.target, is_pointer_slow: grasp.is_slow)
-      ticks += 1
-      if ticks < 20 * ticks_per_second { continue }
-      harmonic = harmonic_of(player.whirl)
-      if settled.harmonics.last() != harmonic { settled.harmonics.push(harmonic) }
-      if not player.streak.is_steady() { settled.is_always_steady = false }
-    }
+  places = List.filled_by((F64(seconds) * setting.frames).ceil().to_int_clamped(), frame => {
+    report = (F64(frame + 1) * setting.reports / setting.frames + 1e-9).floor()
+    angle = tau * pace * report / setting.reports
+    overhead + Vector { x: angle.cos(), y: setting.height * angle.sin() } * 50.0
+  })
+
+  path = grasped(overhead + Vector { x: 50.0 }, places, F64(ticks_per_second) / setting.frames)
+  var player = Player(:tube(tube)), settled = Settled {}
+  for tick, target in path {
+    player.tick(target)
+    if tick + 1 < 20 * ticks_per_second { continue }
+    harmonic = harmonic_of(player.whirl)
+    if settled.harmonics.last() != harmonic { settled.harmonics.push(harmonic) }
+    if not player.streak.is_steady() { settled.is_always_steady = false }
   }
 
   settled

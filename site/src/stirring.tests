@@ -3,7 +3,8 @@
 import math { tau }
 import random
 import ./air { tick_seconds, ticks_per_second }
-import ./hand { overhead }
+import ./control { Grasp }
+import ./hand { Target, overhead }
 import ./vector { Vector, heading }
 import ./whirl { Whirl }
 
@@ -38,4 +39,20 @@ pub fn change_of_pace(ticks: Int, pace: F64) -> List<Vector> {
     turns = (F64(min(reported, ticks)) + pace * F64(max(reported - ticks, 0))) * tick_seconds
     overhead + heading(tau * turns) * 50.0
   })
+}
+
+// What her hand is told at each tick, for a pointer that comes down at `start` and is then at one
+// of these places in each frame. The page's own Grasp does it, so a slow pointer is jerky here too.
+pub fn grasped(start: Vector, places: [Vector], ticks_per_frame: F64) -> List<Target?> {
+  var grasp = Grasp(start), path = List<Target?>()
+  for frame, place in places {
+    grasp.move_to(place)
+    ticks_by_now = F64(frame + 1) * ticks_per_frame
+    while F64(path.size + 1) <= ticks_by_now {
+      grasp.tick(ticks_by_now - F64(path.size))
+      path.push(grasp.target)
+    }
+  }
+
+  path
 }

@@ -1,7 +1,8 @@
 // An instrument in motion. It's a pendulum that hangs from a hand, and can be driven over the top.
 import math { tau }
 import ./air { Airspeed, tick_seconds, top_airspeed }
-import ./hand { Hand }
+import ./flow { flow_after }
+import ./hand { Hand, Motion }
 import ./instrument { Instrument, Sound }
 import ./notes { Note }
 import ./slat { Cord, growl_threshold, is_one_tick }
@@ -21,15 +22,6 @@ const still_airspeed = 120
 
 // A full grip carries this share of the instrument's weight.
 const support = 0.6
-
-// The air takes about this long to catch up with the swing, which evens out each turn.
-const air_lag_seconds = 0.3
-
-// A slow pointer whose reports drift against the frames skips now and then, and at the high notes
-// that would be a surge of over 1 m/s. So under such a pointer, faster air takes longer to follow a
-// small ripple, and a whole second at this airspeed.
-const sluggish_airspeed = 3000.0
-const largest_ripple = 150.0
 
 pub type Whirl {
   pub readonly instrument: Instrument,
@@ -117,14 +109,13 @@ pub fn Whirl.step(self) -> Step {
 }
 
 // One tick in the player's hand.
-pub fn Whirl.drive(edit self, hand: Hand, is_pointer_slow: Bool = false) {
+pub fn Whirl.drive(edit self, hand: Hand) {
   claim @instrument == old @instrument
 
   // The wrist leans toward the hand's own pace, and the hand's pull tugs the far end into step.
   wrist = (wrist_strength * (hand.stir_rate() - @rate)).clamp(-strongest_wrist, strongest_wrist)
   tug = hand.pull.limited_to(@strongest_tug() * @length()).cross(heading(@angle)) / @length()
-  force = hand.grip() * (wrist + tug + @drag() - support * @weight())
-  @push(force, evens_ripples: is_pointer_slow)
+  @push(hand.grip() * (wrist + tug + @drag() - support * @weight()), hand.motion)
 }
 
 // A hanging instrument is easily tugged about. A whirling one is only nudged, since a hard tug into
@@ -141,7 +132,7 @@ pub fn Whirl.keep_up(edit self) {
 }
 
 // One tick in the hand of a friend who has been asked to stop.
-pub fn Whirl.wind_down(edit self) { @push(-braking * @rate) }
+pub fn Whirl.wind_down(edit self) { @push(-braking * @rate, :smooth) }
 
 pub fn Whirl.is_still(self) -> Bool { @airspeed < still_airspeed }
 
@@ -149,12 +140,9 @@ fn Whirl.drag(self) -> F64 { @rate * (friction + air_drag * @rate.abs()) }
 fn Whirl.weight(self) -> F64 { gravity * @angle.cos() }
 
 // One tick under this force, and under weight and drag.
-fn Whirl.push(edit self, force: F64, evens_ripples: Bool = false) {
+fn Whirl.push(edit self, force: F64, motion: Motion) {
   @rate = (@rate + (force + @weight() - @drag()) * tick_seconds).clamp(-top_rate, top_rate)
-  gap = @rate.abs() * @length() - @flow
-  ripple = if evens_ripples { gap.clamp(-largest_ripple, largest_ripple) } else { 0.0 }
-  ripple_lag_seconds = max(air_lag_seconds, @flow / sluggish_airspeed)
-  @flow += ((gap - ripple) / air_lag_seconds + ripple / ripple_lag_seconds) * tick_seconds
+  @flow = flow_after(@flow, @rate.abs() * @length(), motion)
   @airspeed = @flow.to_int_clamped(0, top_airspeed)
   if @instrument is :tube(tube) { @harmonic = tube.harmonic_after(@harmonic, @airspeed) }
   @turn()

@@ -1,6 +1,7 @@
 import math { tau }
 import ../air { ticks_per_second }
 import ../band { Band, stack }
+import ../hand { smoothly_to }
 import ../instrument { Sound }
 import ../mix { mix_of }
 import ../notes { Note }
@@ -159,7 +160,7 @@ test "a full band is loud, and doesn't clip" {
   band.pick_up(:slat(:hornet))
   var block = List.filled(2 * rate / ticks_per_second, F32(0.0))
   for place in circles(2.5, 6) {
-    band.tick(place)
+    band.tick(smoothly_to(place))
     synth.play(mix_of(band, :wide))
     synth.fill(edit block)
     for sample in block { peak = max(peak, sample.abs()) }
