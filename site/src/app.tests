@@ -1,9 +1,9 @@
 import math { tau }
 import test_tabs { BrowserTab, becomes_true, css, open_blank_tab, role, wait }
-import ./control { Control, Stirrer }
 import ./gestures { aim_for, airspeed, coach, field, numbers_in, open_page, rung, text_of }
 import ./player { Player }
 import ./pointer { take_hold }
+import ./stirrer { Stirrer }
 import ./vector { Vector }
 
 with test_tabs
@@ -128,9 +128,9 @@ test "the swing builds at the same speed, whatever the screen's frame rate" {
   shown = text_of(tab, "#airspeed").words().list().filter_map(word => word.to_float())
 
   // Those two seconds are 480 ticks. The gauge rounds down to a tenth.
-  var player = Player(:tube(:short)), keys = Control.keys(Stirrer { level: 8 })
+  var player = Player(:tube(:short)), keys = Stirrer { level: 8 }
   for _ in 0..480 {
-    keys.tick(player.whirl.instrument, 1.0)
+    keys.tick(player.whirl.instrument)
     player.tick(keys.target())
   }
 

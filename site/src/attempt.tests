@@ -1,16 +1,16 @@
-import ./control { Control, Stirrer }
 import ./hand { smoothly_to }
 import ./instrument { Instrument }
 import ./notes { notes_of }
 import ./player { Player }
 import ./slat { Slat }
+import ./stirrer { Stirrer }
 import ./stirring { circles }
 import ./tube { Harmonic, Tube }
 
 fn swinging(instrument: Instrument, level: Harmonic) -> Whirl {
-  var player = Player(instrument), keys = Control.keys(Stirrer { level })
+  var player = Player(instrument), keys = Stirrer { level }
   for _ in 0..9 * ticks_per_second {
-    keys.tick(instrument, 1.0)
+    keys.tick(instrument)
     player.tick(keys.target())
   }
 

@@ -22,7 +22,7 @@ pub fn urges_handover(words: Str) -> Bool { words.starts_with(steady) }
 fn tune_advice(band: Band, control: Control, step: Step) -> Text {
   if step is :give(_) and band.next_free() is none { return "Tap a friend to free a hand." }
   wanted = step.sound_on(band.player.whirl.instrument) else return "Pick a starred instrument."
-  if control is :resting { return free_advice(band, control) }
+  if control.leader() == :nobody { return free_advice(band, control) }
   name: Text = if wanted is :note(note) { note.label() } else { "the growl" }
   heard = band.player.whirl.sound() else return "Faster for {name}."
   if (heard, wanted) is (:note(sung), :note(note)) and sung != note {
@@ -38,7 +38,7 @@ fn tune_advice(band: Band, control: Control, step: Step) -> Text {
 
 fn free_advice(band: Band, control: Control) -> Text {
   sound = band.player.whirl.sound()
-  if control is :resting {
+  if control.leader() == :nobody {
     return if sound is not none {
       "It's coasting. Take hold again to keep it going."
     } else if band.next_free() is none {
@@ -51,7 +51,7 @@ fn free_advice(band: Band, control: Control) -> Text {
   heard = sound else return "Keep circling. It takes some speed to make a sound."
   friend = band.next_free() else return "Everyone is swinging, so this one is yours to keep."
   if control.is_swinging() and band.can_hand_over() {
-    "{steady} {if control is :keys(_) { "Press H" } else { "Let go" }} and {friend.title} will take it."
+    "{steady} {if control.leader() == :keys { "Press H" } else { "Let go" }} and {friend.title} will take it."
   } else if heard is :note(_) {
     "Faster is higher. Hold one note for three steady turns."
   } else {

@@ -1,11 +1,17 @@
 import test_tabs { wait }
 import ./band { stack, stir }
-import ./control { Stirrer }
 import ./gestures { coach, open_page }
 import ./notes { Pitch }
 
-const keys = Control.keys(Stirrer {})
+const resting = Control()
+const keys = swinging_by_keys()
 const g4 = Pitch { letter: :g, octave: 4 }
+
+fn swinging_by_keys() -> Control {
+  var control = Control()
+  control.speed_up()
+  control
+}
 
 test "a slat's step is coached from silence up to a steady growl" {
   (step, growling, when_steady) = each(
@@ -17,16 +23,16 @@ test "a slat's step is coached from silence up to a steady growl" {
     ),
   )
   var band = Band(:slat(:hornet))
-  expect advice(band, :resting, none, step) == "Pick a starred instrument."
+  expect advice(band, resting, none, step) == "Pick a starred instrument."
   band.pick_up(:slat(:bull))
-  expect advice(band, :resting, none, step) == "Press and hold, then draw circles to swing it."
+  expect advice(band, resting, none, step) == "Press and hold, then draw circles to swing it."
   expect advice(band, keys, none, step) == "Faster for the growl."
   stir(edit band, 1.0, 2)
   expect advice(band, keys, none, step) == growling
   expect advice(band, keys, :refused(:unsteady(0)), step).starts_with("Not yet!")
   stir(edit band, 1.0, 7)
   expect advice(band, keys, :refused(:unsteady(0)), step) == when_steady
-  expect advice(band, :resting, none, step) == "It's coasting. Take hold again to keep it going."
+  expect advice(band, resting, none, step) == "It's coasting. Take hold again to keep it going."
 }
 
 test "a full band matters only to a step that gives" {

@@ -13,10 +13,10 @@ const ticks_to_turn = ticks_per_second / 3
 // The angle is clockwise from the right. She has been going the other way for `ticks_opposed`.
 pub data Firefly { angle: F64 = 0.0, is_clockwise: Bool = true, ticks_opposed: Int = 0 }
 
-// The turns a second that put the airspeed halfway between a note's threshold and the next.
+// The turns a second for the middle of a note. A slat has no notes, so it gets one turn a second.
 fn pace_for(sound: Sound) -> F64 {
   :note(note) = sound else return 1.0
-  (F64(note.harmonic) + 0.5) * F64(note.tube.step) / F64(note.tube.centimeters) / tau
+  sound.instrument().rate_for(note.harmonic) / tau
 }
 
 // `wanted` is the sound that it's leading her to, if there is one.

@@ -1,11 +1,14 @@
 // What can be swung, and the sounds that it can make.
 import ./notes { Note, notes_of }
 import ./slat { Slat }
-import ./tube { Tube }
+import ./tube { Harmonic, Tube }
 
 pub type Instrument = tube(Tube) | slat(Slat)
 
 pub type Sound = note(Note) | growl(Slat)
+
+// A slat has no notes to aim for, so each level of the keys adds this much airspeed.
+const slat_step = 350
 
 pub const instruments: List<Instrument> = [
   :tube(:long), :tube(:middle), :tube(:short), :slat(:bull), :slat(:hornet),
@@ -35,6 +38,13 @@ pub fn Instrument.centimeters(self) -> Int {
     :tube(tube) => tube.centimeters
     :slat(slat) => slat.centimeters
   }
+}
+
+// The radians a second that put the airspeed in the middle of a note, halfway between its threshold
+// and the next. The keys stir at this rate, and the firefly shows it.
+pub fn Instrument.rate_for(self, level: Harmonic) -> F64 {
+  step = if self is :tube(tube) { tube.step } else { slat_step }
+  (F64(level) + 0.5) * F64(step) / F64(@centimeters())
 }
 
 pub fn Instrument.sounds(self) -> List<Sound> {

@@ -2,7 +2,7 @@
 import ./air { ticks_per_second }
 import ./band { Band, Friend }
 import ./coach { Outcome }
-import ./control { Control, Press }
+import ./control { Control }
 import ./firefly { Firefly }
 import ./instrument { Instrument, Sound }
 import ./layout { Layout, layout_for }
@@ -15,7 +15,7 @@ import ./vector { Vector }
 const longest_frame_ms = 100.0
 
 pub var band = Band(:tube(:short))
-pub var control = Control.resting
+pub var control = Control()
 pub var outcome: Outcome? = none
 pub var firefly = Firefly {}
 pub var trail = Trail()
@@ -80,7 +80,7 @@ task drop_on_blur {
 
   loop {
     await Window.wait_for(["blur"])
-    if @control.press() is some(press) { drop(press.pointer_id) }
+    if @control.press is some(press) { drop(press.pointer_id) }
   }
 }
 
@@ -123,7 +123,7 @@ action announce(latest: Outcome) {
 
 // `pixel` is where the pointer is in the window, and `place` is where that is in the picture.
 pub fn grab(pointer_id: Int, pixel: Vector, place: Vector) {
-  @control.grab(Press(pointer_id, pixel, place))
+  @control.grab(pointer_id, pixel, place)
 }
 
 pub fn drag(pointer_id: Int, pixel: Vector, place: Vector) {

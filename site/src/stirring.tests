@@ -3,7 +3,7 @@
 import math { tau }
 import random
 import ./air { tick_seconds, ticks_per_second }
-import ./control { Grasp }
+import ./grasp { Grasp }
 import ./hand { Target, overhead }
 import ./vector { Vector, heading }
 import ./whirl { Whirl }

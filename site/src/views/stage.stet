@@ -22,7 +22,7 @@ pub view Stage() {
     <Scenery layout={play.layout}/>
     <svg
       id="field"
-      class.holding={play.control is :pointer(_)}
+      class.holding={play.control.leader() == :pointer}
       viewBox={play.layout.view_box()}
       preserveAspectRatio="xMidYMax"
       role="group"
@@ -45,7 +45,7 @@ pub view Stage() {
       <Friends/>
       <Ring
         player={play.band.player}
-        is_held={play.control is not :resting}
+        is_held={play.control.leader() != :nobody}
         is_ready={play.is_ready}
         has_firefly={play.wanted is not none}
       />
