@@ -22,8 +22,9 @@ fn pace_for(sound: Sound) -> F64 {
 // `wanted` is the sound that it's leading her to, if there is one.
 pub fn Firefly.tick(edit self, player: Player, wanted: Sound?) {
   // Her hand and the swing have to agree, or a dangling tube would turn it to and fro.
-  is_opposed =
-    [player.hand.stir_rate(), player.whirl.rate].all(rate => (rate < -least_rate) == @is_clockwise)
+  is_opposed = [player.hand.feel.stir_rate(), player.whirl.rate].all(
+    rate => (rate < -least_rate) == @is_clockwise
+  )
   @ticks_opposed = if is_opposed { @ticks_opposed + 1 } else { 0 }
   if @ticks_opposed == ticks_to_turn {
     self = Firefly { angle: @angle, is_clockwise: not @is_clockwise }

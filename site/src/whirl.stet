@@ -113,9 +113,10 @@ pub fn Whirl.drive(edit self, hand: Hand) {
   claim @instrument == old @instrument
 
   // The wrist leans toward the hand's own pace, and the hand's pull tugs the far end into step.
-  wrist = (wrist_strength * (hand.stir_rate() - @rate)).clamp(-strongest_wrist, strongest_wrist)
+  wrist =
+    (wrist_strength * (hand.feel.stir_rate() - @rate)).clamp(-strongest_wrist, strongest_wrist)
   tug = hand.pull.limited_to(@strongest_tug() * @length()).cross(heading(@angle)) / @length()
-  @push(hand.grip() * (wrist + tug + @drag() - support * @weight()), hand.motion)
+  @push(hand.feel.grip() * (wrist + tug + @drag() - support * @weight()), hand.motion)
 }
 
 // A hanging instrument is easily tugged about. A whirling one is only nudged, since a hard tug into
