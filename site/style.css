@@ -1,4 +1,5 @@
 @import "stet/look";
+@import "./sizes.css";
 
 @palette { color: #8a63e8 }
 
@@ -76,11 +77,11 @@ dl.shortcuts { font-size: 0.85rem }
   dl.shortcuts { display: none }
 }
 
-@media (max-width: 1000px), (max-height: 480px) {
+@variant tablet {
   .dock { grid-template-columns: minmax(15.5rem, 3fr) minmax(0, 4.4fr); gap: 8px 16px }
 }
 
-@media (max-width: 760px) and (orientation: portrait) {
+@variant upright-phone {
   .dock { grid-template-columns: minmax(0, 1fr); padding: 4px 10px 10px }
 
   /* It always has room for two lines, so that the picture doesn't jump under a finger. */
@@ -90,18 +91,17 @@ dl.shortcuts { font-size: 0.85rem }
   .toasts { --toasts-inset: auto 10px 186px 10px; width: auto; max-width: none }
 }
 
-@media (max-height: 480px) {
+@variant short {
   .dock { gap: 4px 16px; padding: 2px 12px 6px }
   .coach { margin: 0; font-size: 0.95rem }
   .toasts { --toasts-inset: 84px auto auto 12px; width: 38vw; min-width: 0 }
 }
 
-@media (max-width: 760px), (max-height: 480px) {
+@variant phone {
   .toast { min-height: 0; padding: 2px 2px 2px 12px; font-size: 0.85rem; line-height: 1.15 }
 }
 
-/* These windows are smaller than a phone's, as zoom may leave them. The views' own sheets ask the same. */
-@media (max-height: 319px), (max-width: 567px) and (max-height: 539px), (max-width: 567px) and (orientation: landscape) {
+@variant tiny {
   .dock { grid-template-columns: minmax(0, 1fr); gap: 3px; padding: 0 6px 2px }
   .coach { display: grid; place-items: center; min-height: 2lh; font-size: 0.8rem; line-height: 1.15 }
 

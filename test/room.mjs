@@ -39,6 +39,11 @@ function crowding() {
     if (!holds(boxOf(name.parentElement), boxOf(name))) faults.add("an instrument's name spills");
   }
 
+  // The style sheets lay out an upright window for the tall picture, which layout.stet chooses.
+  const picture = document.querySelector("#field").viewBox.baseVal;
+  const shouldBeTall = matchMedia("(orientation: portrait) and (min-height: 420px)").matches;
+  if (picture.height > picture.width !== shouldBeTall) faults.add("it has the wrong picture");
+
   return [...faults];
 }
 

@@ -13,7 +13,7 @@ pub table Layout | width: F64 | height: F64 | horizon: F64 | sky_low: F64 | sky_
 // In a shorter window, the tall picture's friends would stand up among the buttons.
 const least_tall_window = 420
 
-// A square window counts as upright, as it does in the style sheets.
+// A square window counts as upright, as it does in sizes.css. test/room.mjs checks that they agree.
 pub fn layout_for(window_width: Int, window_height: Int) -> Layout {
   if window_height >= max(window_width, least_tall_window) { :tall } else { :wide }
 }

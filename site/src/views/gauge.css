@@ -73,13 +73,13 @@
   font-variant-numeric: tabular-nums;
 }
 
-@media (max-width: 760px), (max-height: 480px) {
+@variant phone {
   .track { height: 32px; font-size: 0.8rem }
   .readout { margin-top: 6px; font-size: 0.72rem }
   .needed::after { top: -3px; right: 1px }
 }
 
-@media (max-height: 319px), (max-width: 567px) and (max-height: 539px), (max-width: 567px) and (orientation: landscape) {
+@variant tiny {
   .track { height: 20px; font-size: 0.72rem }
   .needle { height: 7px }
   .readout { margin-top: 3px; line-height: 1.2 }

@@ -5,7 +5,7 @@
 .stripes { stroke: #3d97a3; stroke-linecap: butt; stroke-dasharray: 10 14 }
 
 .neck { fill: #c97a5c }
-.fist, .ear { fill: #e59470; stroke: #a2503f; stroke-width: 1.5 }
+.held .fist, .ear { fill: #e59470; stroke: #a2503f; stroke-width: 1.5 }
 .fingers, .fold { fill: none; stroke: #a2503f; stroke-width: 2.2; stroke-linecap: round }
 
 .hair { fill: #2b1735 }

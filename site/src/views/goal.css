@@ -58,7 +58,7 @@ aside {
 .found :global(svg), .page .best { color: #b6ff9e }
 .tunes { grid-template-columns: minmax(0, 1fr) }
 
-@media (max-width: 760px), (max-height: 480px) {
+@variant phone {
   aside { top: 8px; right: 12px; gap: 4px; --beside-tools: max(116px, 100vw - 220px) }
   .words { display: none }
   .books { gap: 4px }
@@ -69,13 +69,13 @@ aside {
   .letters li { width: 24px; height: 24px; font-size: 0.75rem }
 }
 
-@media (max-width: 760px) and (orientation: portrait) {
+@variant upright-phone {
   /* This puts the letters below Stop all. */
   #goal { min-height: 28px }
   .letters { max-width: 60vw }
 }
 
-@media (max-height: 319px), (max-width: 567px) and (max-height: 539px), (max-width: 567px) and (orientation: landscape) {
+@variant tiny {
   aside { top: 4px; right: 6px; gap: 2px }
   .open { height: 28px; min-height: 0; padding: 0 8px; font-size: 0.8rem }
   #goal { max-width: none; min-height: 0; font-size: 0.8rem }

@@ -38,32 +38,32 @@ h1 em { font-weight: 400; color: var(--sharp) }
 
 @keyframes wait { from { visibility: hidden } }
 
-@media (max-width: 760px), (max-height: 480px) {
+@variant phone {
   header { top: 12px; left: 12px }
   h1 { font-size: min(1.15rem, 4.4vw) }
 }
 
 /* Stop all would reach the books. */
-@media (max-width: 359px) {
+@variant slim {
   .tool:not([aria-label]) :global(svg) { display: none }
 }
 
 /* The chord's name is beside it here. */
-@media (max-height: 480px) {
+@variant short {
   h1 { font-size: min(1.15rem, 2.9vw) }
 }
 
 /* The sky may be full of a tune's steps and the chord's name, but no friend stands by her shoulders. */
-@media (max-width: 1160px), (max-height: 700px) {
+@variant modest {
   .notice { grid-area: 1 / 1 / 2 / 2; top: auto; bottom: 6px; max-width: 11rem; padding: 6px 12px; font-size: 0.85rem }
 }
 
 /* This leaves room for a toast under it. */
-@media (max-width: 760px) and (orientation: portrait) {
+@variant upright-phone {
   .notice { bottom: 54px }
 }
 
-@media (max-height: 319px), (max-width: 567px) and (max-height: 539px), (max-width: 567px) and (orientation: landscape) {
+@variant tiny {
   header { top: 4px; left: 6px }
   h1 { display: none }
   .tools { gap: 4px; margin: 0 }

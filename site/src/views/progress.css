@@ -37,27 +37,27 @@
 .steps i { position: absolute; inset: 0 auto 0 0; background: #a85a14 }
 .steps span { position: relative }
 
-@media (max-width: 1000px), (max-height: 480px) {
+@variant tablet {
   .steps { gap: 2px; max-width: 60vw }
   .steps li { padding: 0 2px; border-radius: 7px; font-size: 0.75rem; line-height: 18px }
 }
 
-@media (max-width: 760px), (max-height: 480px) {
+@variant phone {
   .heading { flex-wrap: wrap; gap: 2px 8px; min-height: 28px; max-width: var(--beside-tools) }
   #tune { font-size: min(0.95rem, 4vw) }
   .leave { height: 24px; padding: 0 8px; font-size: 0.75rem }
 }
 
-@media (max-height: 480px) {
+@variant short {
   .steps { max-width: 40vw }
 }
 
 /* A second row would reach the friends. */
-@media (max-height: 619px) and (orientation: portrait) {
+@variant low-upright {
   .steps li:not(.due, .next) { display: none }
 }
 
-@media (max-height: 319px), (max-width: 567px) and (max-height: 539px), (max-width: 567px) and (orientation: landscape) {
+@variant tiny {
   .heading { flex-direction: column; align-items: end }
   #tune { font-size: 0.8rem }
   .steps { flex-wrap: nowrap; max-width: none }

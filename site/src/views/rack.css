@@ -17,12 +17,12 @@ button[aria-pressed="true"] { background: var(--panel-lit); box-shadow: inset 0 
 svg { width: 100%; height: 40px }
 span { color: var(--cream); font-size: 0.8rem }
 
-@media (max-width: 760px), (max-height: 480px) {
+@variant phone {
   button { gap: 0; padding: 3px 2px }
   svg { height: 28px }
 }
 
-@media (max-height: 319px), (max-width: 567px) and (max-height: 539px), (max-width: 567px) and (orientation: landscape) {
+@variant tiny {
   button { height: 26px; min-height: 0; padding: 0; align-content: center; border-radius: 9px }
   svg { display: none }
   .needed::after { top: -2px; right: 1px }

@@ -1,10 +1,11 @@
+.ribbons { stroke-linejoin: round }
+
 path {
   fill: currentColor;
   fill-opacity: 0.72;
   stroke: currentColor;
   stroke-opacity: 0.13;
   stroke-width: 9;
-  stroke-linejoin: round;
 }
 
 /* A growl lies low, where the sky is too bright for its own color. */

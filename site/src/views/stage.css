@@ -23,15 +23,14 @@
 
 @keyframes dawn { from { opacity: 0 } }
 
-/* A narrow window has no room for it between the title and the goal. */
-@media (max-width: 1160px) and (min-height: 481px) {
+@variant narrow {
   #chord { top: min(104px, 27vw); left: 3vw; translate: none; max-width: 26vw; font-size: min(1.7rem, 4.5vw); white-space: normal }
 }
 
-@media (max-height: 480px) {
+@variant short {
   #chord { top: 8px; font-size: min(1.3rem, 2.7vw) }
 }
 
-@media (max-height: 319px), (max-width: 567px) and (max-height: 539px), (max-width: 567px) and (orientation: landscape) {
+@variant tiny {
   #chord { top: 34px; left: 8px; translate: none; max-width: none; font-size: 0.9rem }
 }

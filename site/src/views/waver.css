@@ -22,6 +22,6 @@ p span:first-child { color: var(--flat) }
 p span:last-child { color: var(--sharp) }
 
 /* The waves at her ears show the same thing, so this gives way when there's little room. */
-@media (max-width: 1000px), (max-height: 480px) {
+@variant tablet {
   .waver { display: none }
 }
