@@ -1,5 +1,6 @@
 #!/usr/bin/env node
-// Nothing is printed over anything else, in any window from 320 by 256 up.
+// Nothing is printed over anything else, in any window from 320 by 256 up. site/src/zoom.tests
+// checks more states of the page in fewer windows, and says how its list of things differs.
 import assert from "node:assert/strict";
 import { step } from "./lib/stepping.mjs";
 
@@ -8,6 +9,7 @@ function crowding() {
   const things = [
     "h1", "#chord", ".tools button", "aside button", "#goal", ".letters li", "#tune", ".steps li",
     ".notice", ".toast", "#ines", "#kofi", "#mei", "#otto", ".coach", ".rack button", ".ladder span",
+    ".readout span",
   ];
 
   // A heading's box is wider than its words.

@@ -1,4 +1,8 @@
 // The page on a phone, and in the very small window that a browser's zoom leaves.
+//
+// Overlaps are checked here and in test/room.mjs, since neither can do the other's job. These tests
+// reach many states of the page, such as a slip or the cheers, but have time for only a few
+// windows. That script holds the page in its most crowded state, and tries hundreds.
 import test_tabs { BoundingBox, BrowserTab, becomes_true, css, open_blank_tab, role, wait }
 import ./gestures { aim_for, choose, field, is_green, kept, open_page, play_keys, stack, text_of }
 import ./instrument { instruments }
@@ -41,11 +45,15 @@ const windows = [
   (568, 320), (844, 390), (768, 1024), (1024, 768),
 ]
 
-// No two of these may overlap.
+// No two of these may overlap. test/room.mjs has the same list, but for three things:
+// - It leaves out the ring, whose square box meets its neighbors in some of those windows.
+// - It takes each friend whole. Here her tag, name and bubble are apart, since these tests show
+//   them together.
+// - It takes the steps one by one, and here they're one block.
 const things = [
   ".ring", "h1", ".tools button", "aside button", "#goal", ".letters li", "#chord", ".notice",
-  ".toast", ".stop", ".name", ".coach", ".rack button", ".readout span", "#tune", ".steps",
-  ".bubble",
+  ".toast", ".stop", ".name", ".coach", ".rack button", ".ladder span", ".readout span", "#tune",
+  ".steps", ".bubble",
 ]
 
 // In the tall picture the friends stand by the corners of the ring's box, which are empty.
@@ -76,6 +84,7 @@ fn expect_room_for_everything(tab: BrowserTab) {
 }
 
 test "a small window has room for everything when it asks for a tap" {
+  set_time_limit(120s)
   tab = open_blank_tab()
   tab.add_touch_screen()
   tab.visit("/")
