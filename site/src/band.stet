@@ -129,7 +129,7 @@ pub fn Band.tick(edit self, target: Target?) {
 
   claim @player.streak == (old @player.streak).after(
     @player.whirl.sound(),
-    @player.whirl.step(),
+    @player.whirl.sweep(),
     @player.whirl.airspeed,
   )
 

@@ -62,10 +62,10 @@ test "a friend who's stopped is free at once, and soon puts her tube down" {
 
 // A slow model of holding on, which goes a rung at a time. It has 0 for silence.
 fn modeled_harmonic(tube: Tube, before: Int, airspeed: Int) -> Int {
-  if airspeed < 2 * tube.step { return 0 }
+  if airspeed < 2 * tube.airspeed_per_harmonic { return 0 }
   var harmonic = max(before, 2)
-  while harmonic < 8 and airspeed >= (harmonic + 1) * tube.step { harmonic += 1 }
-  while harmonic * tube.step - airspeed > 100 { harmonic -= 1 }
+  while harmonic < 8 and airspeed >= (harmonic + 1) * tube.airspeed_per_harmonic { harmonic += 1 }
+  while harmonic * tube.airspeed_per_harmonic - airspeed > 100 { harmonic -= 1 }
   harmonic
 }
 

@@ -31,6 +31,6 @@ pub fn Firefly.tick(edit self, player: Player, wanted: Sound?) {
   }
 
   sound = wanted else return
-  step = tau * pace_for(sound) * tick_seconds
-  @angle = (if @is_clockwise { @angle + step } else { @angle - step }).floor_mod(tau)
+  turned = tau * pace_for(sound) * tick_seconds
+  @angle = (if @is_clockwise { @angle + turned } else { @angle - turned }).floor_mod(tau)
 }

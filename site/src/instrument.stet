@@ -8,7 +8,7 @@ pub type Instrument = tube(Tube) | slat(Slat)
 pub type Sound = note(Note) | growl(Slat)
 
 // A slat has no notes to aim for, so each level of the keys adds this much airspeed.
-const slat_step = 350
+const slat_airspeed_per_level = 350
 
 pub const instruments: List<Instrument> = [
   :tube(:long), :tube(:middle), :tube(:short), :slat(:bull), :slat(:hornet),
@@ -43,8 +43,8 @@ pub fn Instrument.centimeters(self) -> Int {
 // The radians a second that put the airspeed in the middle of a note, halfway between its threshold
 // and the next. The keys stir at this rate, and the firefly shows it.
 pub fn Instrument.rate_for(self, level: Harmonic) -> F64 {
-  step = if self is :tube(tube) { tube.step } else { slat_step }
-  (F64(level) + 0.5) * F64(step) / F64(@centimeters())
+  per_level = if self is :tube(tube) { tube.airspeed_per_harmonic } else { slat_airspeed_per_level }
+  (F64(level) + 0.5) * F64(per_level) / F64(@centimeters())
 }
 
 pub fn Instrument.sounds(self) -> List<Sound> {

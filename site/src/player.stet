@@ -28,12 +28,13 @@ pub fn Player.tick(edit self, target: Target?) {
   claim @whirl.follows(old @whirl)
 
   // She's credited with no more of a turn than the instrument has just made.
-  claim @streak.swept <= old @streak.swept + @whirl.step().abs()
+  claim @streak.swept <= old @streak.swept + @whirl.sweep().abs()
 
-  // Each tick is counted once, with the sound, the step and the airspeed that the swing really has.
-  claim @streak == (old @streak).after(@whirl.sound(), @whirl.step(), @whirl.airspeed)
+  // Each tick is counted once, with the sound, the sweep and the airspeed that the swing really
+  // has.
+  claim @streak == (old @streak).after(@whirl.sound(), @whirl.sweep(), @whirl.airspeed)
 
   @hand.tick(target)
   @whirl.drive(@hand)
-  @streak.tick(@whirl.sound(), @whirl.step(), @whirl.airspeed)
+  @streak.tick(@whirl.sound(), @whirl.sweep(), @whirl.airspeed)
 }

@@ -46,7 +46,8 @@ test "the swing settles at the hand's pace, whichever way and however wide the c
 
 test "every note can be held with a pointer, at any frame rate from 15 up" {
   (tube, harmonic_wanted) = (each(Tube.all), each(2..=8))
-  radians_a_second = (F64(harmonic_wanted) + 0.5) * F64(tube.step) / F64(tube.centimeters)
+  radians_a_second =
+    (F64(harmonic_wanted) + 0.5) * F64(tube.airspeed_per_harmonic) / F64(tube.centimeters)
   for ticks_per_frame in 1..=ticks_per_second / 15 {
     places = List.filled_by(8 * ticks_per_second / ticks_per_frame, frame => {
       overhead + heading(radians_a_second * F64(frame * ticks_per_frame) * tick_seconds) * 55.0
@@ -275,7 +276,7 @@ test "an even hand never lurches, so it's steady just when the times of its turn
     var player = Player(instrument), timed = Streak()
     for place in circles(F64(tenths) / 10.0, 12, radius: radius) {
       player.tick(smoothly_to(place))
-      timed.tick(player.whirl.sound(), player.whirl.step(), 1000)
+      timed.tick(player.whirl.sound(), player.whirl.sweep(), 1000)
       expect player.streak.is_steady() == timed.is_steady()
     }
   }

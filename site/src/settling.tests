@@ -72,7 +72,8 @@ test "loops never go to and fro, at any pace, in the hardest settings" {
   (setting, tube) = (each(hard_settings), each(Tube.all))
 
   // The lowest note doesn't hold on, so this starts from its middle.
-  for airspeed in tube.threshold(2) + tube.step / 2..tube.threshold(8) + 800 by 40 {
+  for airspeed in tube.threshold(2) + tube.airspeed_per_harmonic / 2
+      ..tube.threshold(8) + 800 by 40 {
     expect_no_to_and_fro(tube, pace_for(tube, airspeed), setting)
   }
 }
@@ -105,6 +106,6 @@ test "loops never go to and fro near a threshold, in any setting within the limi
 
 test "the firefly's pace gives its note on the ring, at 60 frames a second" {
   (tube, harmonic) = (each(Tube.all), each(2..=8))
-  pace = pace_for(tube, tube.threshold(harmonic) + tube.step / 2)
+  pace = pace_for(tube, tube.threshold(harmonic) + tube.airspeed_per_harmonic / 2)
   expect settle(tube, pace, Setting {}, seconds: 25) == Settled { harmonics: [harmonic] }
 }

@@ -10,8 +10,8 @@ const tolerance_percent = 12
 // Angles are counted in millionths of a turn.
 pub const full_turn = 1_000_000
 
-// How far a swing moves in one tick, which is positive if it's clockwise.
-pub type Step = Int where -50_000 <= it <= 50_000
+// The angle that a swing moves through in one tick, which is positive if it's clockwise.
+pub type Sweep = Int where -50_000 <= it <= 50_000
 
 // What has to stay the same for a streak to go on.
 pub data Course { sound: Sound, is_clockwise: Bool }
@@ -56,21 +56,21 @@ pub fn Streak.is_steady(self) -> Bool { @turns.size == turns_needed }
 // How much of the turn under way has been swept, from 0 to 1.
 pub fn Streak.turn_fraction(self) -> F64 { F64(@swept % full_turn) / F64(full_turn) }
 
-spec fn keeps_to(course: Course?, sound: Sound?, step: Step) -> Bool {
+spec fn keeps_to(course: Course?, sound: Sound?, sweep: Sweep) -> Bool {
   held = course else return false
-  sound == held.sound and (if held.is_clockwise { step > 0 } else { step < 0 })
+  sound == held.sound and (if held.is_clockwise { sweep > 0 } else { sweep < 0 })
 }
 
-pub fn Streak.tick(edit self, sound: Sound?, step: Step, airspeed: Airspeed) {
-  spec is_on_course = keeps_to(old @course, sound, step)
+pub fn Streak.tick(edit self, sound: Sound?, sweep: Sweep, airspeed: Airspeed) {
+  spec is_on_course = keeps_to(old @course, sound, sweep)
     and (old @turns.size < 3 or is_in_range(airspeed, old @turns))
-  spec ends_turn = is_on_course and (old @swept + step.abs()) / full_turn > old @swept / full_turn
+  spec ends_turn = is_on_course and (old @swept + sweep.abs()) / full_turn > old @swept / full_turn
 
   // Silence, a new note, a halt, a change of direction or a lurch starts the count again.
-  claim @swept == if is_on_course { old @swept + step.abs() } else { 0 }
+  claim @swept == if is_on_course { old @swept + sweep.abs() } else { 0 }
   claim match @course {
-    some(kept) => keeps_to(kept, sound, step)
-    none => sound is none or step == 0
+    some(kept) => keeps_to(kept, sound, sweep)
+    none => sound is none or sweep == 0
   }
 
   // A turn is counted only as it ends, and with the time and the airspeeds that it really had.
@@ -100,7 +100,7 @@ pub fn Streak.tick(edit self, sound: Sound?, step: Step, airspeed: Airspeed) {
     }
   }
 
-  course = course_of(sound, step)
+  course = course_of(sound, sweep)
   if course is none or course != @course or @is_lurch(airspeed) {
     self = Streak { course }
     return
@@ -108,7 +108,7 @@ pub fn Streak.tick(edit self, sound: Sound?, step: Step, airspeed: Airspeed) {
 
   under_way = @under_way.after(airspeed)
   ticks = under_way.ticks
-  swept = @swept + step.abs()
+  swept = @swept + sweep.abs()
   if swept / full_turn > @swept / full_turn {
     var turns = latest_where(
       @turns,
@@ -128,9 +128,9 @@ pub fn Streak.tick(edit self, sound: Sound?, step: Step, airspeed: Airspeed) {
 }
 
 // The streak one tick later. This lets a claim say what a streak was ticked with.
-pub fn Streak.after(self, sound: Sound?, step: Step, airspeed: Airspeed) -> Streak {
+pub fn Streak.after(self, sound: Sound?, sweep: Sweep, airspeed: Airspeed) -> Streak {
   var later = copy self
-  later.tick(sound, step, airspeed)
+  later.tick(sound, sweep, airspeed)
   later
 }
 
@@ -145,8 +145,8 @@ fn Turn.after(self, airspeed: Airspeed) -> Turn {
   Turn { ticks: @ticks + 1, lowest: min(@lowest, airspeed), highest: max(@highest, airspeed) }
 }
 
-fn course_of(sound: Sound?, step: Step) -> Course? {
-  if step == 0 { none } else { Course { sound: try sound, is_clockwise: step > 0 } }
+fn course_of(sound: Sound?, sweep: Sweep) -> Course? {
+  if sweep == 0 { none } else { Course { sound: try sound, is_clockwise: sweep > 0 } }
 }
 
 fn is_near_or_under(amount: Int, other: Int) -> Bool {

@@ -39,9 +39,9 @@ test "a swing is steady at the very end of its third turn, and no sooner" {
 }
 
 test "silence, another note, a halt or a step backward loses every turn" {
-  (sound, step) = each((none, 5000), (some(low_g), 5000), (some(low_c), 0), (some(low_c), -5000))
+  (sound, sweep) = each((none, 5000), (some(low_g), 5000), (some(low_c), 0), (some(low_c), -5000))
   var streak = after([200, 200, 200])
-  streak.tick(sound, step, breeze)
+  streak.tick(sound, sweep, breeze)
   expect streak.turns.is_empty()
 }
 

@@ -12,15 +12,15 @@ const hold_margin = 100
 pub type Harmonic = Int where lowest_harmonic <= it <= highest_harmonic
 
 // The fundamentals are F, G and C, tuned so that their harmonics make up a pure C major scale.
-// `hertz` is the fundamental, and each `step` of airspeed reaches one more harmonic.
-pub table Tube | hertz: Int | centimeters: Int | step: Int {
+// `hertz` is the fundamental.
+pub table Tube | hertz: Int | centimeters: Int | airspeed_per_harmonic: Int {
   long         | 88         | 195              | 440
   middle       | 99         | 173              | 410
   short        | 132        | 130              | 330
 }
 
 // The airspeed at which this harmonic comes in.
-pub fn Tube.threshold(self, harmonic: Harmonic) -> Int { harmonic * @step }
+pub fn Tube.threshold(self, harmonic: Harmonic) -> Int { harmonic * @airspeed_per_harmonic }
 
 // The highest harmonic that this airspeed brings in, or none if the tube is silent.
 pub fn Tube.harmonic_at(self, airspeed: Airspeed) -> Harmonic? {
@@ -29,7 +29,7 @@ pub fn Tube.harmonic_at(self, airspeed: Airspeed) -> Harmonic? {
     every harmonic: Harmonic { (harmonic <= sung) == (@threshold(harmonic) <= airspeed) }
   }
 
-  Harmonic.of(min(airspeed / @step, highest_harmonic))
+  Harmonic.of(min(airspeed / @airspeed_per_harmonic, highest_harmonic))
 }
 
 // The harmonic that sounds at this airspeed, when `before` was sounding a moment ago.
@@ -48,7 +48,7 @@ pub fn Tube.harmonic_after(self, before: Harmonic?, airspeed: Airspeed) -> Harmo
 
   reached = try @harmonic_at(airspeed)
   held = before else return reached
-  max(reached, min(held, (airspeed + hold_margin) / @step))
+  max(reached, min(held, (airspeed + hold_margin) / @airspeed_per_harmonic))
 }
 
 pub fn Tube.hertz_of(self, harmonic: Harmonic) -> Int {

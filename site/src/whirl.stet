@@ -6,7 +6,7 @@ import ./hand { Hand, Motion }
 import ./instrument { Instrument, Sound }
 import ./notes { Note }
 import ./slat { Cord, growl_threshold, is_one_tick }
-import ./streak { Step, full_turn }
+import ./streak { Sweep, full_turn }
 import ./tube { Harmonic }
 import ./vector { Vector, heading }
 
@@ -104,7 +104,7 @@ pub fn Whirl.length(self) -> F64 { F64(@instrument.centimeters()) }
 pub fn Whirl.tip(self) -> Vector { heading(@angle) * @length() }
 pub fn Whirl.tip_velocity(self) -> Vector { @tip().turned() * @rate }
 
-pub fn Whirl.step(self) -> Step {
+pub fn Whirl.sweep(self) -> Sweep {
   (@rate * tick_seconds / tau * F64(full_turn)).to_int_clamped(-50_000, 50_000)
 }
 

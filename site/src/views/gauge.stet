@@ -32,10 +32,11 @@ fn describe(whirl: Whirl) -> Text {
   }
 }
 
-// The rungs are a step of airspeed each, so the needle is over the one that's sounding, or just
-// short of it while that note holds on.
+// The rungs are one harmonic's airspeed each, so the needle is over the one that's sounding, or
+// just short of it while that note holds on.
 view Ladder(tube: Tube, airspeed: Airspeed, sound: Sound?) {
-  live percent = min(100.0 * F64(airspeed) / F64((highest_harmonic + 1) * tube.step), 100.0)
+  live percent =
+    min(100.0 * F64(airspeed) / F64((highest_harmonic + 1) * tube.airspeed_per_harmonic), 100.0)
 
   <div class="track">
     <ol class="ladder" aria-label="Notes">

@@ -4,7 +4,7 @@ import browser
 import ../vector { Vector }
 
 // A finger that strays by more than this many pixels is sliding, and not tapping.
-const longest_slip = 15.0
+const longest_slide = 15.0
 
 data Tap { finger_id: Int, start: Vector }
 
@@ -13,7 +13,7 @@ fn Tap.finger_in(self, fingers: [Touch]) -> Touch? {
 }
 
 fn Tap.has_slid(self, fingers: [Touch]) -> Bool {
-  @finger_in(fingers) is some(finger) and (place_of(finger) - @start).length() > longest_slip
+  @finger_in(fingers) is some(finger) and (place_of(finger) - @start).length() > longest_slide
 }
 
 fn place_of(finger: Touch) -> Vector { Vector { x: finger.client_x, y: finger.client_y } }
