@@ -1,10 +1,10 @@
 // What the swing in her hand is doing: the note that a tube has reached, or how far a cord is
 // wound.
 import ../air { Airspeed }
-import ../book
 import ../instrument { Sound }
 import ../notes { notes_of }
 import ../slat { Cord }
+import ../stars
 import ../tube { Tube, highest_harmonic, lowest_harmonic }
 import ../whirl { Whirl }
 import ./swung { color_of }
@@ -42,7 +42,7 @@ view Ladder(tube: Tube, airspeed: Airspeed, sound: Sound?) {
     <ol class="ladder" aria-label="Notes">
       <li class="quiet" style.flex-grow={lowest_harmonic} aria-current={sound is none}>"silent"</li>
       for note in notes_of(tube) key note.harmonic {
-        <li class.needed={book.is_needed(:note(note))} aria-current={sound == Sound.note(note)}>
+        <li class.needed={stars.is_needed(:note(note))} aria-current={sound == Sound.note(note)}>
           <span>{note.label()}</span>
         </li>
       }

@@ -1,7 +1,7 @@
 // The chord or the tune that she's trying for, and the books that they're chosen from.
 import icons { Icon }
 import widgets/dialog
-import ../book
+import ../chord_book
 import ../chords { Chord }
 import ../tune_book { slips_in_words }
 import ../tunes { Tune }
@@ -22,7 +22,7 @@ pub view Goal() {
       >
         <Icon name={icons.book_open}/>
         <span class="words">"Chord book"</span>
-        <b id="found">"{book.found_count}/{Chord.all.size}"</b>
+        <b id="found">"{chord_book.found_count}/{Chord.all.size}"</b>
       </TapButton>
       <TapButton
         id="tune-book"
@@ -38,7 +38,7 @@ pub view Goal() {
     </div>
     if tune_book.playing is some(played) {
       <Progress played={played}/>
-    } else if book.goal is some(chord) {
+    } else if chord_book.goal is some(chord) {
       <p id="goal"><small>"Try for"</small>" {chord.title}"</p>
       <Letters chord={chord}/>
     } else {
@@ -53,9 +53,9 @@ pub view Goal() {
 view Letters(chord: Chord) {
   <ul class="letters">
     for letter in chord.letters {
-      <li class.lit={book.letters.has(letter)}>{letter.label}</li>
+      <li class.lit={chord_book.letters.has(letter)}>{letter.label}</li>
     }
-    for letter in book.letters.filter(other => not chord.letters.has(other)) {
+    for letter in chord_book.letters.filter(other => not chord.letters.has(other)) {
       <li class="stray"><del>{letter.label}</del></li>
     }
   </ul>
@@ -71,15 +71,17 @@ view Book(on.close) {
       for chord in Chord.all {
         <button
           class="plain page"
-          class.found={book.is_found(chord)}
-          aria-pressed={book.goal == chord}
-          aria-label="{chord.title}{if book.is_found(chord) { ", found" } else { "" }}"
+          class.found={chord_book.is_found(chord)}
+          aria-pressed={chord_book.goal == chord}
+          aria-label="{chord.title}{if chord_book.is_found(chord) { ", found" } else { "" }}"
           on.click={
-            book.try_for(chord)
+            chord_book.try_for(chord)
             on.close()
           }
         >
-          <Icon name={if book.is_found(chord) { icons.circle_check } else { icons.circle_dashed }}/>
+          <Icon
+            name={if chord_book.is_found(chord) { icons.circle_check } else { icons.circle_dashed }}
+          />
           <span>
             {chord.title} <small>{chord.letters.map(letter => letter.label).join(" · ")}</small>
           </span>

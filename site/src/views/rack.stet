@@ -1,9 +1,9 @@
 // The buttons that choose an instrument.
-import ../book
 import ../instrument { Instrument, instruments }
 import ../notes { notes_of }
 import ../play
 import ../slat { Cord }
+import ../stars
 import ./swung { SlatShape, TubeShape, color_of }
 import ./tap_button { TapButton }
 
@@ -12,7 +12,7 @@ pub view Rack() {
     for i, instrument in instruments key instrument.title() {
       <TapButton
         class="plain"
-        class.needed={instrument.sounds().any(sound => book.is_needed(sound))}
+        class.needed={instrument.sounds().any(sound => stars.is_needed(sound))}
         style.color={color_of(instrument)}
         aria-label={instrument.title()}
         data-tip={tip_for(instrument)}

@@ -1,5 +1,5 @@
 // The picture that's played on.
-import ../book
+import ../chord_book
 import ../play
 import ../vector { Vector }
 import ./friends { Friends }
@@ -53,6 +53,6 @@ pub view Stage() {
       if play.wanted is not none { <FireflyShape firefly={play.firefly}/> }
       if play.band.player.whirl.sound() is some(:note(note)) { <NoteName note={note}/> }
     </svg>
-    if book.sounding is some(chord) { <p id="chord" key={chord.name}>{chord.title}</p> }
+    if chord_book.sounding is some(chord) { <p id="chord" key={chord.name}>{chord.title}</p> }
   </div>
 }

@@ -7,7 +7,6 @@ import ./chords { Chord, chord_of, letters_of }
 import ./instrument { Sound }
 import ./play
 import ./tune_book
-import ./tunes { aim_of }
 
 data Saved { found: List<Chord> = [] }
 Saved is Json
@@ -29,10 +28,9 @@ live kept_letters = letters_of(Friend.all.filter_map(friend => play.band.kept_by
 
 pub fn is_found(chord: Chord) -> Bool { @saved.value.found.has(chord) }
 
-// Whether this is the sound for a tune's due step. With no tune, it's whether the chord has its
-// letter, and no friend is holding that yet.
-pub fn is_needed(sound: Sound) -> Bool {
-  if tune_book.due is some(step) { return step.aim() == aim_of(sound) }
+// Whether the chord that she's trying for has this sound's letter, and no friend is holding that
+// yet.
+pub fn goal_needs(sound: Sound) -> Bool {
   :note(note) = sound else return false
   letter = note.letter()
   @goal is some(chord) and chord.letters.has(letter) and not @kept_letters.has(letter)
