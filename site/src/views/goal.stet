@@ -9,7 +9,7 @@ import ./progress { Progress }
 import ./tap_button { TapButton }
 
 pub view Goal() {
-  var is_book_open = false
+  var is_chord_book_open = false
   var is_tune_book_open = false
 
   <aside aria-label="Chords and tunes">
@@ -18,7 +18,7 @@ pub view Goal() {
         class="open"
         aria-label="Chord book"
         opens_dialog={true}
-        on.press={@is_book_open = true}
+        on.press={@is_chord_book_open = true}
       >
         <Icon name={icons.book_open}/>
         <span class="words">"Chord book"</span>
@@ -45,7 +45,7 @@ pub view Goal() {
       <p id="goal">"You found them all!"</p>
     }
   </aside>
-  if @is_book_open { <Book on.close={@is_book_open = false}/> }
+  if @is_chord_book_open { <ChordBook on.close={@is_chord_book_open = false}/> }
   if @is_tune_book_open { <TuneBook on.close={@is_tune_book_open = false}/> }
 }
 
@@ -61,49 +61,40 @@ view Letters(chord: Chord) {
   </ul>
 }
 
-view Book(on.close) {
-  <dialog.Dialog aria-label="Your chord book" on.close={on.close()}>
-    <h2>"Chord book"</h2>
+view ChordBook(on.close) {
+  <Book title="Chord book" on.close={on.close()}>
     <p>
       "Sound a chord's notes together, in any octave, and hold them for a moment. Choose one, and stars will mark the tubes and notes that it needs."
     </p>
     <div class="pages">
       for chord in Chord.all {
-        <button
-          class="plain page"
-          class.found={chord_book.is_found(chord)}
+        is_found = chord_book.is_found(chord)
+        <PageButton
+          is_ticked={is_found}
           aria-pressed={chord_book.goal == chord}
-          aria-label="{chord.title}{if chord_book.is_found(chord) { ", found" } else { "" }}"
+          aria-label="{chord.title}{if is_found { ", found" } else { "" }}"
           on.click={
             chord_book.try_for(chord)
             on.close()
           }
         >
-          <Icon
-            name={if chord_book.is_found(chord) { icons.circle_check } else { icons.circle_dashed }}
-          />
-          <span>
-            {chord.title} <small>{chord.letters.map(letter => letter.label).join(" · ")}</small>
-          </span>
-        </button>
+          {chord.title} <small>{chord.letters.map(letter => letter.label).join(" · ")}</small>
+        </PageButton>
       }
     </div>
-    <footer><button on.click={on.close()}>"Close"</button></footer>
-  </dialog.Dialog>
+  </Book>
 }
 
 view TuneBook(on.close) {
-  <dialog.Dialog aria-label="Your tune book" on.close={on.close()}>
-    <h2>"Tune book"</h2>
+  <Book title="Tune book" on.close={on.close()}>
     <p>
       "Hold each note for a second. To give a sound, hand it to a friend, and to wind a slat, keep it growling until it turns back. Two seconds on a wrong note is a slip."
     </p>
     <div class="pages tunes">
       for tune in Tune.all {
         best = tune_book.best_of(tune).map(slips => "Best: {slips_in_words(slips)}")
-        <button
-          class="plain page"
-          class.found={best is not none}
+        <PageButton
+          is_ticked={best is not none}
           aria-pressed={tune_book.playing?.tune == tune}
           aria-label={if best is some(words) { "{tune.title}. {words}" } else { tune.title }}
           aria-describedby="steps-of-{tune.name}"
@@ -112,17 +103,30 @@ view TuneBook(on.close) {
             on.close()
           }
         >
-          <Icon name={if best is none { icons.circle_dashed } else { icons.circle_check }}/>
-          <span>
-            "{tune.title} ({tune.played_on})"
-            <small id="steps-of-{tune.name}">
-              {tune.steps().map(step => step.label()).join(", ")}
-            </small>
-            if best is some(words) { <small class="best">{words}</small> }
-          </span>
-        </button>
+          "{tune.title} ({tune.played_on})"
+          <small id="steps-of-{tune.name}">
+            {tune.steps().map(step => step.label()).join(", ")}
+          </small>
+          if best is some(words) { <small class="best">{words}</small> }
+        </PageButton>
       }
     </div>
+  </Book>
+}
+
+// The frame of either book.
+view Book(title: Str, children: view(), on.close) {
+  <dialog.Dialog aria-label="Your {title.lower_ascii()}" on.close={on.close()}>
+    <h2>{title}</h2>
+    children()
     <footer><button on.click={on.close()}>"Close"</button></footer>
   </dialog.Dialog>
+}
+
+// A chord or a tune in its book. It's ticked once she has found or finished it.
+view PageButton(is_ticked: Bool, children: view(), ...button) {
+  <button class="plain page" class.found={is_ticked} ...>
+    <Icon name={if is_ticked { icons.circle_check } else { icons.circle_dashed }}/>
+    <span>children()</span>
+  </button>
 }
