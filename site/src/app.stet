@@ -3,7 +3,7 @@ import widgets/toasts
 import widgets/tooltips
 import ./audio/speaker
 import ./band { Band }
-import ./coach { advice, urges_handover }
+import ./coach { advice }
 import ./commands { commands, perform }
 import ./play
 import ./tune_book
@@ -39,10 +39,10 @@ view Page() {
 }
 
 view Dock() {
-  live words = advice(play.band, play.control, play.outcome, tune_book.due)
+  live coaching = advice(play.band, play.control, play.outcome, tune_book.due)
 
   <footer class="dock">
-    <p class="coach" class.ready={urges_handover(@words)} role="status">{@words}</p>
+    <p class="coach" class.ready={@coaching.urges_handover} role="status">{@coaching.words}</p>
     <Rack/>
     <Gauge whirl={play.band.player.whirl}/>
     <Waver voice={play.mix.own()}/>

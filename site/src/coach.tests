@@ -14,33 +14,32 @@ fn swinging_by_keys() -> Control {
 }
 
 test "a slat's step is coached from silence up to a steady growl" {
+  urging = Advice { words: "Steady! Press H and Ines will take it.", urges_handover: true }
+  winding = say("Keep going until the cord turns it back.")
   (step, growling, when_steady) = each(
-    (Step.give(:growl(:bull)), "Hold the growl.", "Steady! Press H and Ines will take it."),
-    (
-      Step.wind(:bull),
-      "Keep going until the cord turns it back.",
-      "Keep going until the cord turns it back.",
-    ),
+    (Step.give(:growl(:bull)), say("Hold the growl."), urging),
+    (Step.wind(:bull), winding, winding),
   )
   var band = Band(:slat(:hornet))
-  expect advice(band, resting, none, step) == "Pick a starred instrument."
+  expect advice(band, resting, none, step) == say("Pick a starred instrument.")
   band.pick_up(:slat(:bull))
-  expect advice(band, resting, none, step) == "Press and hold, then draw circles to swing it."
-  expect advice(band, keys, none, step) == "Faster for the growl."
+  expect advice(band, resting, none, step) == say("Press and hold, then draw circles to swing it.")
+  expect advice(band, keys, none, step) == say("Faster for the growl.")
   stir(edit band, 1.0, 2)
   expect advice(band, keys, none, step) == growling
-  expect advice(band, keys, :refused(:unsteady(0)), step).starts_with("Not yet!")
+  expect advice(band, keys, :refused(:unsteady(0)), step).words.starts_with("Not yet!")
   stir(edit band, 1.0, 7)
   expect advice(band, keys, :refused(:unsteady(0)), step) == when_steady
-  expect advice(band, resting, none, step) == "It's coasting. Take hold again to keep it going."
+  expect advice(band, resting, none, step)
+    == say("It's coasting. Take hold again to keep it going.")
 }
 
 test "a full band matters only to a step that gives" {
   var band = Band(:tube(:short))
   for _ in Friend.all { stack(edit band, :tube(:short), 1.0) }
   stir(edit band, 1.4, 9)
-  expect advice(band, keys, none, :hold(g4)) == "Hold G4."
-  expect advice(band, keys, none, :give(:note(g4))) == "Tap a friend to free a hand."
+  expect advice(band, keys, none, :hold(g4)) == say("Hold G4.")
+  expect advice(band, keys, none, :give(:note(g4))) == say("Tap a friend to free a hand.")
 }
 
 test "a first swing is coached toward a sound, and then toward three steady turns" with test_tabs {
