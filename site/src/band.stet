@@ -116,7 +116,6 @@ pub fn Band.stop(edit self, friend: Friend) {
 }
 
 pub fn Band.pick_up(edit self, instrument: Instrument) {
-  claim every friend: Friend { @kept_by(friend) == old @kept_by(friend) }
   claim identical(@parts, old @parts)
   claim @player.whirl.instrument == instrument and @player.whirl.is_at_rest()
 

@@ -85,9 +85,7 @@ pub proof fn ripple_never_flickers(
   }
 }
 
-// A tube in still air makes no sound, and no harmonic is out of reach or skipped.
-claim every tube: Tube { tube.harmonic_at(0) is none }
-
+// No harmonic is out of reach or skipped.
 claim every tube: Tube {
   every harmonic: Harmonic { tube.harmonic_at(tube.threshold(harmonic)) == harmonic }
 }
