@@ -1,5 +1,5 @@
 import test_tabs { BrowserTab, becomes_true, css, open_blank_tab, wait }
-import ./gestures { aim_for, open_page, stack, text_of }
+import ./gestures { aim_for, is_green, open_page, stack, text_of }
 
 with test_tabs
 
@@ -27,6 +27,20 @@ test "a chord that's stacked up is named, goes in the book, and is still there a
   tab.reload()
   tab.click("Chord book")
   expect text_of(tab, ".found") == "C major C · E · G"
+}
+
+test "README.md's first chord works as it's shown, whether she's prompt with H or not" {
+  set_time_limit(120s)
+  tab = open_page()
+  tab.press("up")
+  expect becomes_true(9s, () => is_green(tab))
+  wait(each(0s, 5s))
+  tab.press("h")
+  expect text_of(tab, "#ines .stop") == "C4"
+  tab.press("up")
+  tab.press("up")
+  expect becomes_true(10s, () => tab.is_visible("Open fifth is in your chord book."))
+  expect text_of(tab, ".note-name") == "G4"
 }
 
 // Has a friend hold C, and climbs to G. It returns at the frame where the open fifth begins.
