@@ -1,4 +1,4 @@
-// The one way that page tests put a mouse or a finger on the picture, and circle with it.
+// Helpers that put a mouse or a finger on the page's picture, and circle with it.
 import math { tau }
 import test_tabs { BrowserTab, wait }
 import ./gestures { field, text_of }

@@ -19,7 +19,9 @@ pub fn harmonic_of(whirl: Whirl) -> Int {
 }
 
 // The pointer's place at each tick, as it goes around at this many turns a second. It reports 60
-// times a second, as a mouse does, and its pace wanders by up to `wobble` of itself.
+// times a second, as a mouse does, and its pace wanders by up to `wobble` of itself. The default
+// radius is just a likely one. A test of what's promised for the ring gives 50, which is the ring's
+// own.
 pub fn circles(pace: F64, seconds: Int, radius: F64 = 55.0, wobble: F64 = 0.0) -> List<Vector> {
   var rng = random.new(1), places = List<Vector>(), angle = 0.0, error = 0.0, place = overhead
   for tick in 0..seconds * ticks_per_second {
